@@ -1,0 +1,19 @@
+# Notes
+
+## Open questions
+SPEC.md is silent on these. Each says what the program does until the owner decides.
+
+- **Which report is the latest?** The sender numbers the revisions of a service's report for a month, and the highest wins. Going by arrival would let a delayed retry undo a correction.
+- **What happens to a rejected line?** It's held, with the accountant's reason, until someone releases it or a correction changes it. Sending it straight back would only get it rejected again.
+- **Which totals does an acknowledgment give?** Those of the whole batch, including the lines that it rejects.
+- **Are services added together?** No. Each one pays separately, so a difference is queued by service as well as by track, territory and month.
+- **Who may connect?** Anyone on the server's own machine, and nobody else. There's no sign-in, so any client can report, match and acknowledge.
+
+## Rules that must always hold
+1. A sealed batch never changes.
+2. Resending an identical report adds nothing.
+3. Accepted, pending and held lines together equal the latest reports exactly, in plays and cents.
+4. An acknowledgment with the wrong totals is refused, and no line is accepted twice.
+5. A line for an unrecognized track stays out of every batch until someone supplies a match.
+6. An adjustment is always to what the accountants have accepted, and never to a line that they rejected or may yet reject.
+7. Whatever the server has confirmed survives a crash.
