@@ -1,0 +1,52 @@
+// These tests run the real main on a simulated network, disk and clock.
+import server/scenarios { checkpoint, send_sigterm, set_disk_fault, stored_rows, write_bytes }
+
+with scenarios
+
+fn with_server(scenario: fn()) { scenarios.run(main, settings: ["--port", "8090"], scenario) }
+
+// Sends a request on the named connection, which stays open. Returns the reply, which is empty if
+// there wasn't one.
+fn send(connection: Str, request: Str) -> Text {
+  write_bytes(connection, "{request}\n", 10s).bytes().utf8_lossy().trim_end()
+}
+
+test "a track is added to the catalog once" {
+  with_server(() => {
+    expect send("editor", "TRACK A\nTRACK B\r\nTRACK A") == "OK\nOK\nOK"
+    expect stored_rows("catalog").size == 2
+  })
+}
+
+test "a line that isn't a command closes the connection, and the lines after it aren't run" {
+  with_server(() => {
+    for index, line in [concat(["HELLO"]), concat(["TRACK ", "x".repeat(600)]), [0xff], []] {
+      reply = write_bytes("stranger-{index}", concat([line, "\nTRACK A\n"]), 1s)
+      expect reply.bytes() == "ERR malformed 1\n"
+      expect reply.is_closed()
+    }
+
+    expect stored_rows("catalog").is_empty()
+  })
+}
+
+test "a change that can't be saved isn't confirmed" {
+  with_server(() => {
+    expect send("editor", "TRACK A") == "OK"
+    set_disk_fault(:full)
+    expect send("editor", "TRACK B") == "ERR not_saved"
+    set_disk_fault(:ok)
+    expect send("editor", "TRACK B") == "OK"
+  })
+}
+
+test "a shutdown doesn't wait for an idle client" {
+  with_server(() => {
+    expect send("editor", "TRACK A") == "OK"
+    since = checkpoint()
+    send_sigterm()
+    expect since.exit_codes() == [0]
+    elapsed_ms = checkpoint().at - since.at
+    expect elapsed_ms < 1000
+  })
+}

@@ -1,0 +1,62 @@
+// Handles one connection. A change gets its reply only once it's on disk, and a query sees only
+// what's on disk.
+import error
+import net
+import server/listener { Connection }
+import server/rules
+import ./catalog
+import ./protocol
+import ./state { database }
+
+const max_line_size = 512
+
+pub const options: listener.Options = listener.Options {
+  files_per_connection: 0,
+  shutdown_timeout: 10s,
+}
+
+// A request couldn't be read. Its lines are counted from 1.
+data Malformed { line_number: Int }
+
+pub fn handle_connection(edit connection: Connection) {
+  loop {
+    connection.mark_idle()  // A shutdown doesn't wait for a connection that is between requests.
+    reply = respond(edit connection) catch e {
+      match e {
+        // Nobody can tell where the next request starts, so the connection ends.
+        Malformed(bad) => return connection.send("ERR malformed {bad.line_number}\n")
+        error.Error(failure) => {
+          Log.line("can't save a change: {failure}")
+          if failure.had_no_effect() { "ERR not_saved" } else { "ERR maybe_saved" }
+        }
+        listener.EndReason(reason) => fail reason
+      }
+    }
+
+    connection.send("{reply}\n")
+  }
+}
+
+// Reads one request, carries it out and returns the reply.
+fn respond(edit connection: Connection) -> Text {
+  line = read_line(edit connection, 1)
+  command = protocol.parse_command(line) else fail Malformed { line_number: 1 }
+  match command {
+    :add_track(id) => {
+      _ = database.change(rules.no_caller(), (state, _) => catalog.add_track(edit state, id))
+      "OK"
+    }
+  }
+}
+
+fn read_line(edit connection: Connection, line_number: Int) -> Text {
+  line = connection.read_line(max_line_size) catch :too_long { fail Malformed { line_number } }
+  line.into_text() else fail Malformed { line_number }
+}
+
+pub fn send_goodbye(socket: net.Conn, reason: listener.EndReason) {
+  match reason {
+    :full => _ = Net.write(socket, "ERR busy\n")
+    :draining | :idle | :too_long | :stopped(_) | :closed | :aborted => {}
+  }
+}
