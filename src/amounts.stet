@@ -16,3 +16,6 @@ pub fn Amount.negated(self) -> Amount {
 
   Amount { plays: -@plays, cents: -@cents }
 }
+
+// The numbers that end a report, a batch or an acknowledgment.
+pub data ControlTotals { lines: Int, amount: Amount }

@@ -1,10 +1,33 @@
 // The names that requests use. Each is checked once, where it's read from a client or the disk.
 
+pub type Month = Text where is_month(it)  // such as 2026-11, so that months sort in time order
+
+pub type Service = Text
+  where 1 <= it.size <= 32 and it.bytes.all(c => c is 'a'..='z' | '0'..='9' | '-')
+
+pub type Territory = Text where it.size == 2 and it.bytes.all(c => c is 'A'..='Z')
+
 // A track's id in the distributor's catalog, such as its ISRC.
 pub type TrackId = Text where 1 <= it.size <= 64 and it.bytes.all(c => c is '!'..='~')
 
+// Whatever a report calls a track, which may be its id.
+pub type TrackName = Text where is_phrase(it)
+
 // An accountant's reason for rejecting a line.
 pub type Reason = Text where is_phrase(it)
+
+// What a line of a report or a batch is about.
+pub data Item { month: Month, service: Service, track: TrackName, territory: Territory }
+
+pub Item is Ordered
+
+fn is_month(text: Str) -> Bool {
+  (year, month) = text.cut('-')
+  year.size == 4
+    and year.bytes.all(c => c.is_digit())
+    and month
+      is some("01" | "02" | "03" | "04" | "05" | "06" | "07" | "08" | "09" | "10" | "11" | "12")
+}
 
 fn is_phrase(text: Str) -> Bool {
   1 <= text.size <= 200 and text.trim() == text and text.chars.all(c => not c.is_unsafe_to_print())

@@ -1,5 +1,7 @@
 // Parses the lines that clients send. README.md lists the commands.
-import ./names { TrackId }
+import ./amounts { Amount, ControlTotals }
+import ./names { Territory, TrackId, TrackName }
+import ./reports { Cents, Plays }
 
 pub type Command = add_track(TrackId)
 
@@ -8,4 +10,28 @@ pub fn parse_command(line: Str) -> Command? {
     ["TRACK", id] => :add_track(try TrackId.of(id))
     else => none
   }
+}
+
+pub fn parse_report_line(line: Str) -> reports.Line? {
+  [territory, plays, cents, ..] = line.split(' ').list()[..] else return none
+  reports.Line {
+    territory: try Territory.of(territory),
+    plays: try Plays.of(try plays.to_int()),
+    cents: try Cents.of(try cents.to_int()),
+    track: try TrackName.of(try after_words(line, 3)),
+  }
+}
+
+// Parses the last line of a request that has several.
+pub fn parse_end(line: Str) -> ControlTotals? {
+  ["END", lines, plays, cents] = line.split(' ').list()[..] else return none
+  amount = Amount { plays: try plays.to_int(), cents: try cents.to_int() }
+  ControlTotals { lines: try lines.to_int(), amount }
+}
+
+// A field that may have spaces comes last, and takes the rest of its line.
+fn after_words(line: Str, count: Size) -> Str? {
+  var rest = line
+  for _ in 0..count { rest = try rest.cut(' ').1 }
+  rest
 }

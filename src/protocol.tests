@@ -1,0 +1,34 @@
+expect parse_report_line("US 10 -4 Café  del Mar (Live)")
+  == reports.Line { territory: "US", plays: 10, cents: -4, track: "Café  del Mar (Live)" }
+
+expect parse_report_line("US 10000000000 -10000000000 {"x".repeat(200)}") is not none
+
+test "a malformed report line is refused" {
+  line: Text = each(
+    "",
+    "US 1 1",
+    "US 1 1 ",
+    "US 1 1  A",
+    "US 1 1 A ",
+    "US 1 1 A\tB",
+    "US 1 1 {"x".repeat(201)}",
+    "us 1 1 A",
+    "USA 1 1 A",
+    "US -1 1 A",
+    "US 1 0.5 A",
+    "US 10000000001 1 A",
+    "US 1 10000000001 A",
+    "US 1 -10000000001 A",
+    "US 1 99999999999999999999 A",
+  )
+  expect parse_report_line(line) is none
+}
+
+expect parse_end("END 2 30 -7")
+  == ControlTotals { lines: 2, amount: Amount { plays: 30, cents: -7 } }
+
+expect parse_end(each("END", "END 2 30", "END 2 30 7 1", "END 2 x 7", "US 2 30 7")) is none
+
+test "no line makes a parser panic" (line: Text) {
+  _ = (parse_command(line), parse_report_line(line), parse_end(line))
+}

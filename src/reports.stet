@@ -1,0 +1,49 @@
+// One revision of a service's report for a month, as it's received.
+import ./amounts { Amount, ControlTotals, nothing }
+import ./names { Item, Month, Service, Territory, TrackName }
+
+// Between them, these limits keep every figure within 10^15, so that a batch's totals fit in an
+// Int.
+pub const max_lines = 100_000
+const max_number = 10_000_000_000
+
+pub type Plays = Int where 0 <= it <= max_number
+pub type Cents = Int where -max_number <= it <= max_number  // A refund is negative.
+pub type Revision = Int where it >= 1
+
+pub data Header { month: Month, service: Service, revision: Revision }
+pub data Line { territory: Territory, plays: Plays, cents: Cents, track: TrackName }
+
+pub type Report {
+  pub readonly header: Header,
+  pub readonly figures: Map<Item, Amount> = Map(),
+  pub readonly totals: ControlTotals = ControlTotals { lines: 0, amount: nothing },
+}
+  claim @totals.amount.plays == @figures.values().sum(figure => figure.plays)
+  claim @totals.amount.cents == @figures.values().sum(figure => figure.cents)
+  claim every item, _ in @figures {
+    item.month == @header.month and item.service == @header.service
+  }
+
+pub fn Report.new(header: Header) -> Report { Report { header } }
+
+pub fn Report.is_full(self) -> Bool { @totals.lines >= max_lines }
+
+// Lines for the same track and territory are added together.
+pub fn Report.add(edit self, line: Line) {
+  require not @is_full()
+
+  item = Item {
+    month: @header.month,
+    service: @header.service,
+    track: line.track,
+    territory: line.territory,
+  }
+
+  amount = Amount { plays: line.plays, cents: line.cents }
+  @figures[item] = @figure(item).plus(amount)
+  @totals = ControlTotals { lines: @totals.lines + 1, amount: @totals.amount.plus(amount) }
+}
+
+// Leaving an item out is the same as reporting no plays and no cents for it.
+pub fn Report.figure(self, item: Item) -> Amount { @figures.get(item) else nothing }
