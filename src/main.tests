@@ -1,5 +1,7 @@
 // These tests run the real main on a simulated network, disk and clock.
-import server/scenarios { checkpoint, send_sigterm, set_disk_fault, stored_rows, write_bytes }
+import server/scenarios {
+  checkpoint, close, send_sigterm, set_disk_fault, stored_rows, write_bytes,
+}
 
 with scenarios
 
@@ -27,6 +29,23 @@ test "a line that isn't a command closes the connection, and the lines after it 
     }
 
     expect stored_rows("catalog").is_empty()
+  })
+}
+
+test "a report is taken only if it's whole and its control totals match" {
+  with_server(() => {
+    report = "REPORT 2026-11 tide 1\nUS 10 4 A\nDE 5 2 A"
+    for end in ["END 1 15 6", "END 2 14 6", "END 2 15 7"] {
+      expect send("service", "{report}\n{end}") == "ERR wrong_totals"
+    }
+
+    expect send("cut-off", report) == ""
+    close("cut-off")
+    expect send("garbled", "{report}\nUS x 1 A\nEND 2 15 6") == "ERR malformed 4"
+
+    expect send("service", "{report}\nEND 2 15 6") == "OK 2"
+    expect send("service", "{report}\nEND 2 15 6") == "OK 0"
+    expect send("service", "REPORT 2026-11 tide 1\nEND 0 0 0") == "ERR conflict"
   })
 }
 

@@ -16,10 +16,14 @@ pub type TrackName = Text where is_phrase(it)
 // An accountant's reason for rejecting a line.
 pub type Reason = Text where is_phrase(it)
 
-// What a line of a report or a batch is about.
-pub data Item { month: Month, service: Service, track: TrackName, territory: Territory }
+// Every revision of a report has the same id.
+pub data ReportId { month: Month, service: Service }
 
-pub Item is Ordered
+pub ReportId is Ordered
+
+// What a line of a report or a batch is about. It's a tuple, so that a table can be walked by
+// report.
+pub type Item = (ReportId, TrackName, Territory)
 
 fn is_month(text: Str) -> Bool {
   (year, month) = text.cut('-')

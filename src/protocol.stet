@@ -1,13 +1,17 @@
 // Parses the lines that clients send. README.md lists the commands.
 import ./amounts { Amount, ControlTotals }
-import ./names { Territory, TrackId, TrackName }
-import ./reports { Cents, Plays }
+import ./names { Month, ReportId, Service, Territory, TrackId, TrackName }
+import ./reports { Cents, Plays, Revision }
 
-pub type Command = add_track(TrackId)
+pub type Command = add_track(TrackId) | report(reports.Header)
 
 pub fn parse_command(line: Str) -> Command? {
   match line.split(' ').list()[..] {
     ["TRACK", id] => :add_track(try TrackId.of(id))
+    ["REPORT", month, service, revision] => :report(reports.Header {
+      id: try parse_report_id(month, service),
+      revision: try Revision.of(try revision.to_int()),
+    })
     else => none
   }
 }
@@ -27,6 +31,10 @@ pub fn parse_end(line: Str) -> ControlTotals? {
   ["END", lines, plays, cents] = line.split(' ').list()[..] else return none
   amount = Amount { plays: try plays.to_int(), cents: try cents.to_int() }
   ControlTotals { lines: try lines.to_int(), amount }
+}
+
+fn parse_report_id(month: Str, service: Str) -> ReportId? {
+  ReportId { month: try Month.of(month), service: try Service.of(service) }
 }
 
 // A field that may have spaces comes last, and takes the rest of its line.

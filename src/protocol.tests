@@ -29,6 +29,26 @@ expect parse_end("END 2 30 -7")
 
 expect parse_end(each("END", "END 2 30", "END 2 30 7 1", "END 2 x 7", "US 2 30 7")) is none
 
+expect parse_command("REPORT 2026-11 tide-2 3")
+  == :report(reports.Header { id: ReportId { month: "2026-11", service: "tide-2" }, revision: 3 })
+
+test "a malformed command is refused" {
+  line: Str = each(
+    "TRACK",
+    "TRACK A B",
+    "TRACK é",
+    "track A",
+    "REPORT 2026-11 tide",
+    "REPORT 2026-11 tide 0",
+    "REPORT 2026-11 Tide 1",
+    "REPORT 2026-13 tide 1",
+    "REPORT 2026-1 tide 1",
+    "REPORT 26-11 tide 1",
+    "REPORT 2026-11-01 tide 1",
+  )
+  expect parse_command(line) is none
+}
+
 test "no line makes a parser panic" (line: Text) {
   _ = (parse_command(line), parse_report_line(line), parse_end(line))
 }

@@ -1,6 +1,6 @@
 // One revision of a service's report for a month, as it's received.
 import ./amounts { Amount, ControlTotals, nothing }
-import ./names { Item, Month, Service, Territory, TrackName }
+import ./names { Item, ReportId, Territory, TrackName }
 
 // Between them, these limits keep every figure within 10^15, so that a batch's totals fit in an
 // Int.
@@ -11,7 +11,7 @@ pub type Plays = Int where 0 <= it <= max_number
 pub type Cents = Int where -max_number <= it <= max_number  // A refund is negative.
 pub type Revision = Int where it >= 1
 
-pub data Header { month: Month, service: Service, revision: Revision }
+pub data Header { id: ReportId, revision: Revision }
 pub data Line { territory: Territory, plays: Plays, cents: Cents, track: TrackName }
 
 pub type Report {
@@ -21,9 +21,7 @@ pub type Report {
 }
   claim @totals.amount.plays == @figures.values().sum(figure => figure.plays)
   claim @totals.amount.cents == @figures.values().sum(figure => figure.cents)
-  claim every item, _ in @figures {
-    item.month == @header.month and item.service == @header.service
-  }
+  claim every item, _ in @figures { item.0 == @header.id }
 
 pub fn Report.new(header: Header) -> Report { Report { header } }
 
@@ -33,12 +31,7 @@ pub fn Report.is_full(self) -> Bool { @totals.lines >= max_lines }
 pub fn Report.add(edit self, line: Line) {
   require not @is_full()
 
-  item = Item {
-    month: @header.month,
-    service: @header.service,
-    track: line.track,
-    territory: line.territory,
-  }
+  item: Item = (@header.id, line.track, line.territory)
 
   amount = Amount { plays: line.plays, cents: line.cents }
   @figures[item] = @figure(item).plus(amount)

@@ -1,9 +1,7 @@
-fn item(track: TrackName, territory: Territory) -> Item {
-  Item { month: "2026-11", service: "tide", track, territory }
-}
+import ./helpers { item, november }
 
 test "lines for the same track and territory are added together, and each is counted" {
-  var report = Report(Header { month: "2026-11", service: "tide", revision: 1 })
+  var report = Report(Header { id: november, revision: 1 })
   report.add(Line { territory: "US", plays: 10, cents: 4, track: "A" })
   report.add(Line { territory: "DE", plays: 7, cents: 2, track: "A" })
   report.add(Line { territory: "US", plays: 1, cents: -9, track: "A" })
@@ -15,7 +13,7 @@ test "lines for the same track and territory are added together, and each is cou
 }
 
 test "a report of the largest numbers fills up before it overflows" {
-  var report = Report(Header { month: "2026-11", service: "tide", revision: 1 })
+  var report = Report(Header { id: november, revision: 1 })
   while not report.is_full() {
     report.add(Line { territory: "US", plays: max_number, cents: -max_number, track: "A" })
   }

@@ -1,11 +1,23 @@
 // The stored data, and the rules that every change to it has to follow.
 import server/saved_state
 import server/store
-import ./names { TrackId }
+import ./amounts { Amount, nothing }
+import ./names { Item, ReportId, TrackId, TrackName }
+import ./positions { Position }
+import ./reports { Revision }
 
 pub data Track {}
+pub data Latest { revision: Revision }
 
-pub type State { pub catalog: store.Table<TrackId, Track> = store.Table() }
+// A figure from one of the latest reports, and the key of the position that it counts toward.
+pub data Figure { amount: Amount, position: Item }
+
+pub type State {
+  pub catalog: store.Table<TrackId, Track> = store.Table(),
+  pub reports: store.Table<ReportId, Latest> = store.Table(),
+  pub figures: store.Table<Item, Figure> = store.Table(),  // by the report's name for the track
+  pub positions: store.Table<Item, Position> = store.Table(),
+}
 
 pub State is store.Tables
 
@@ -16,5 +28,31 @@ pub State is saved_state.Stored {
   fn rules(before: State, after: State, edit tx: saved_state.Tx) {
     tracks_stay = after.catalog.all_old_rows(before.catalog, _ => false)
     tx.guard_rule("a track stays in the catalog", tracks_stay)
+
+    books_balance = positions_match_figures(before, after, amount => amount.plays)
+      and positions_match_figures(before, after, amount => amount.cents)
+    tx.guard_rule("accepted, pending and held lines equal the latest reports", books_balance)
   }
+}
+
+inline fn positions_match_figures(
+  before: State,
+  after: State,
+  number: readonly fn(Amount) -> Int,
+) -> Bool {
+  after.figures.totals_match(
+    before.figures,
+    key: figure => figure.position,
+    amount: figure => number(figure.amount),
+    totals: after.positions,
+    totals_before: before.positions,
+    total: position => number(position.total()),
+  )
+}
+
+// What the latest report gives for an item.
+pub fn State.reported(self, item: Item) -> Amount { @figures.get(item)?.amount else nothing }
+
+pub fn State.is_in_catalog(self, name: TrackName) -> Bool {
+  TrackId.of(name) is some(id) and @catalog.has(id)
 }

@@ -4,8 +4,12 @@ import error
 import net
 import server/listener { Connection }
 import server/rules
+import ./amounts { ControlTotals }
 import ./catalog
+import ./intake
 import ./protocol
+import ./refusals { Refusal }
+import ./reports { Report }
 import ./state { database }
 
 const max_line_size = 512
@@ -25,6 +29,7 @@ pub fn handle_connection(edit connection: Connection) {
       match e {
         // Nobody can tell where the next request starts, so the connection ends.
         Malformed(bad) => return connection.send("ERR malformed {bad.line_number}\n")
+        Refusal(reason) => "ERR {reason.name}"
         error.Error(failure) => {
           Log.line("can't save a change: {failure}")
           if failure.had_no_effect() { "ERR not_saved" } else { "ERR maybe_saved" }
@@ -46,6 +51,32 @@ fn respond(edit connection: Connection) -> Text {
       _ = database.change(rules.no_caller(), (state, _) => catalog.add_track(edit state, id))
       "OK"
     }
+    :report(header) => receive_report(edit connection, header)
+  }
+}
+
+fn receive_report(edit connection: Connection, header: reports.Header) -> Text {
+  var report = Report(header)
+  totals = read_body(edit connection, line => {
+    parsed = protocol.parse_report_line(line) else return false
+    if report.is_full() { return false }
+    report.add(parsed)
+    true
+  })
+
+  changed =
+    database.change(rules.no_caller(), (state, _) => intake.submit(edit state, report, totals))
+  "OK {changed}"
+}
+
+// Reads the rest of a request, up to its END line. `take_line` returns false for a bad line.
+fn read_body(edit connection: Connection, take_line: fn(Str) -> Bool) -> ControlTotals {
+  var line_number = 1
+  loop {
+    line_number += 1
+    line = read_line(edit connection, line_number)
+    if protocol.parse_end(line) is some(totals) { return totals }
+    if not take_line(line) { fail Malformed { line_number } }
   }
 }
 

@@ -1,0 +1,48 @@
+// Shorthand for the tests that work on a State directly.
+import server/saved_state
+import ./amounts { Amount }
+import ./catalog
+import ./intake
+import ./names { Item, ReportId, Territory, TrackId, TrackName }
+import ./positions { Position }
+import ./protocol
+import ./reports { Header, Report, Revision }
+import ./state { State }
+
+pub fn amount(plays: Int, cents: Int) -> Amount { Amount { plays, cents } }
+
+// Unless a test says otherwise, it's about one month of one service.
+pub const november = ReportId { month: "2026-11", service: "tide" }
+
+pub fn item(track: TrackName, territory: Territory = "US") -> Item { (november, track, territory) }
+
+pub fn state_with_tracks(ids: [TrackId]) -> State {
+  var state = State {}
+  for id in ids { _ = catalog.add_track(edit state, id) }
+  state
+}
+
+pub fn report_of(header: Header, lines: [Str]) -> Report {
+  var report = Report(header)
+  for line in lines {
+    report.add(protocol.parse_report_line(line) else panic("a bad line"))
+  }
+
+  report
+}
+
+pub fn send_report(edit state: State, revision: Revision, lines: [Str]) -> Size {
+  report = report_of(Header { id: november, revision }, lines)
+  intake.submit(edit state, report, report.totals)
+}
+
+pub fn position(state: State, track: TrackName, territory: Territory = "US") -> Position {
+  state.positions.get(item(track, territory)) else panic("there's no such position")
+}
+
+// Returns whether the store's rules would let one State become the other.
+pub fn is_allowed(before: State, after: State) -> Bool {
+  var tx = saved_state.fake_tx("", Moment.epoch())
+  saved_state.run_rules(before, after, edit tx)
+  tx.broken_rule is none
+}

@@ -1,0 +1,29 @@
+// These tests break each of the store's rules on purpose, which the commands never do.
+import ./helpers { amount, is_allowed, item, send_report, state_with_tracks }
+
+fn state_with_report() -> State {
+  var state = state_with_tracks(["A", "B"])
+  _ = send_report(edit state, 1, ["US 10 4 A", "US 7 3 B"])
+  state
+}
+
+test "a track can't leave the catalog" {
+  before = state_with_report()
+  var after = copy before
+  after.catalog.remove("A")
+  expect not is_allowed(before, after)
+}
+
+test "a position and its figures can only change together" {
+  before = state_with_report()
+  var revised = copy before, drifted = copy before, dropped = copy before
+  _ = send_report(edit revised, 2, ["US 9 5 A"])
+  expect is_allowed(before, revised)
+
+  drift = each(amount(1, 0), amount(0, 1))
+  _ = drifted.positions.update(item("A"), position => position.adjust(drift))
+  expect not is_allowed(before, drifted)
+
+  dropped.figures.remove(item("A"))
+  expect not is_allowed(before, dropped)
+}
