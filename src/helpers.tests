@@ -1,5 +1,6 @@
 // Shorthand for the tests that work on a State directly.
 import server/saved_state
+import ./accounting
 import ./amounts { Amount }
 import ./catalog
 import ./intake
@@ -34,6 +35,11 @@ pub fn report_of(header: Header, lines: [Str]) -> Report {
 pub fn send_report(edit state: State, revision: Revision, lines: [Str]) -> Size {
   report = report_of(Header { id: november, revision }, lines)
   intake.submit(edit state, report, report.totals)
+}
+
+pub fn collect_lines(edit state: State) -> List<(Item, Amount)> {
+  id = accounting.collect(edit state) else return []
+  state.batch(id).lines.map(line => (line.item, line.amount))
 }
 
 pub fn position(state: State, track: TrackName, territory: Territory = "US") -> Position {

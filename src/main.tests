@@ -1,6 +1,7 @@
 // These tests run the real main on a simulated network, disk and clock.
+import tasks
 import server/scenarios {
-  checkpoint, close, send_sigterm, set_disk_fault, stored_rows, write_bytes,
+  checkpoint, close, power_loss, start, send_sigterm, set_disk_fault, stored_rows, write_bytes,
 }
 
 with scenarios
@@ -46,6 +47,37 @@ test "a report is taken only if it's whole and its control totals match" {
     expect send("service", "{report}\nEND 2 15 6") == "OK 2"
     expect send("service", "{report}\nEND 2 15 6") == "OK 0"
     expect send("service", "REPORT 2026-11 tide 1\nEND 0 0 0") == "ERR conflict"
+  })
+}
+
+// Leaves two lines pending, which make `first_batch`, and one held.
+fn send_first_report() {
+  expect send("editor", "TRACK A") == "OK"
+  expect send("service", "REPORT 2026-11 tide 1\nUS 10 4 A\nDE 5 2 A\nUS 3 1 Song B\nEND 3 18 7")
+    == "OK 3"
+}
+
+const first_batch: Str = "BATCH 1\n1 2026-11 tide DE 5 2 A\n2 2026-11 tide US 10 4 A\nEND 2 15 6"
+
+test "a sealed batch reads the same after a correction and a power failure" {
+  with_server(() => {
+    expect send("accountant", "COLLECT\nBATCH 1") == "EMPTY\nERR no_such_batch"
+    send_first_report()
+    expect send("accountant", "COLLECT") == first_batch
+    expect send("service", "REPORT 2026-11 tide 2\nEND 0 0 0") == "OK 3"
+
+    power_loss()
+    start([])
+    expect send("later", "COLLECT") == first_batch
+    expect send("later", "BATCH 1") == first_batch
+  })
+}
+
+test "clients that collect at once get the same batch" {
+  with_server(() => {
+    send_first_report()
+    collected = simulate(only: [], () => tasks.map_index(3, i => send("client-{i}", "COLLECT")))
+    expect collected.all(reply => reply == first_batch)
   })
 }
 

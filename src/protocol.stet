@@ -1,9 +1,10 @@
 // Parses the lines that clients send. README.md lists the commands.
 import ./amounts { Amount, ControlTotals }
+import ./batches { BatchId }
 import ./names { Month, ReportId, Service, Territory, TrackId, TrackName }
 import ./reports { Cents, Plays, Revision }
 
-pub type Command = add_track(TrackId) | report(reports.Header)
+pub type Command = add_track(TrackId) | report(reports.Header) | collect | batch(BatchId)
 
 pub fn parse_command(line: Str) -> Command? {
   match line.split(' ').list()[..] {
@@ -12,6 +13,8 @@ pub fn parse_command(line: Str) -> Command? {
       id: try parse_report_id(month, service),
       revision: try Revision.of(try revision.to_int()),
     })
+    ["COLLECT"] => :collect
+    ["BATCH", id] => :batch(try BatchId.of(try id.to_int()))
     else => none
   }
 }

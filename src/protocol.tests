@@ -45,6 +45,8 @@ test "a malformed command is refused" {
     "REPORT 2026-1 tide 1",
     "REPORT 26-11 tide 1",
     "REPORT 2026-11-01 tide 1",
+    "COLLECT 1",
+    "BATCH 0",
   )
   expect parse_command(line) is none
 }

@@ -1,6 +1,7 @@
 // Why a well-formed request was refused. The client gets "ERR" and the case's name, and nothing
 // changes.
 pub type Refusal =
-  | wrong_totals  // The END line doesn't match the report.
-  | stale         // The server has a later revision of the report.
-  | conflict      // The server has this revision, with other figures.
+  | wrong_totals   // The END line doesn't match the report.
+  | stale          // The server has a later revision of the report.
+  | conflict       // The server has this revision, with other figures.
+  | no_such_batch  // No batch has that id.

@@ -2,8 +2,10 @@
 import server/saved_state
 import server/store
 import ./amounts { Amount, nothing }
+import ./batches { Batch, BatchId }
 import ./names { Item, ReportId, TrackId, TrackName }
 import ./positions { Position }
+import ./refusals { Refusal }
 import ./reports { Revision }
 
 pub data Track {}
@@ -12,11 +14,24 @@ pub data Latest { revision: Revision }
 // A figure from one of the latest reports, and the key of the position that it counts toward.
 pub data Figure { amount: Amount, position: Item }
 
+pub data PositionIndexes { queue: store.Index<Text> }
+
+pub PositionIndexes is store.Indexes<Item, Position> {
+  fn add_keys(edit self, _item: Item, position: Position) {
+    match position.status() {
+      :pending => @queue.add("pending")
+      :unmatched | :rejected(_) => @queue.add("held")
+      :up_to_date => {}
+    }
+  }
+}
+
 pub type State {
   pub catalog: store.Table<TrackId, Track> = store.Table(),
   pub reports: store.Table<ReportId, Latest> = store.Table(),
   pub figures: store.Table<Item, Figure> = store.Table(),  // by the report's name for the track
-  pub positions: store.Table<Item, Position> = store.Table(),
+  pub positions: store.Table<Item, Position, store.InMemory, PositionIndexes> = store.Table(),
+  pub batches: store.Table<BatchId, Batch> = store.Table(),
 }
 
 pub State is store.Tables
@@ -28,6 +43,9 @@ pub State is saved_state.Stored {
   fn rules(before: State, after: State, edit tx: saved_state.Tx) {
     tracks_stay = after.catalog.all_old_rows(before.catalog, _ => false)
     tx.guard_rule("a track stays in the catalog", tracks_stay)
+
+    batches_stay = after.batches.all_old_rows(before.batches, _ => false)
+    tx.guard_rule("a sealed batch never changes", batches_stay)
 
     books_balance = positions_match_figures(before, after, amount => amount.plays)
       and positions_match_figures(before, after, amount => amount.cents)
@@ -55,4 +73,11 @@ pub fn State.reported(self, item: Item) -> Amount { @figures.get(item)?.amount e
 
 pub fn State.is_in_catalog(self, name: TrackName) -> Bool {
   TrackId.of(name) is some(id) and @catalog.has(id)
+}
+
+// The batch that's waiting to be acknowledged.
+pub fn State.open_batch(self) -> BatchId? { BatchId.of(@batches.size()) }
+
+pub fn State.batch(self, id: BatchId) -> Batch fails Refusal {
+  @batches.get(id) else fail Refusal.no_such_batch
 }

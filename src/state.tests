@@ -1,5 +1,5 @@
 // These tests break each of the store's rules on purpose, which the commands never do.
-import ./helpers { amount, is_allowed, item, send_report, state_with_tracks }
+import ./helpers { amount, collect_lines, is_allowed, item, send_report, state_with_tracks }
 
 fn state_with_report() -> State {
   var state = state_with_tracks(["A", "B"])
@@ -26,4 +26,15 @@ test "a position and its figures can only change together" {
 
   dropped.figures.remove(item("A"))
   expect not is_allowed(before, dropped)
+}
+
+test "a sealed batch can't be replaced or removed" {
+  var before = state_with_report()
+  _ = collect_lines(edit before)
+  var replaced = copy before, removed = copy before
+  replaced.batches.put(1, Batch(before.batch(1).lines.reversed()))
+  expect not is_allowed(before, replaced)
+
+  removed.batches.remove(1)
+  expect not is_allowed(before, removed)
 }

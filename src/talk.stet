@@ -4,11 +4,13 @@ import error
 import net
 import server/listener { Connection }
 import server/rules
+import ./accounting
 import ./amounts { ControlTotals }
 import ./catalog
 import ./intake
 import ./protocol
 import ./refusals { Refusal }
+import ./replies
 import ./reports { Report }
 import ./state { database }
 
@@ -52,6 +54,12 @@ fn respond(edit connection: Connection) -> Text {
       "OK"
     }
     :report(header) => receive_report(edit connection, header)
+    :collect => {
+      id = database.change(rules.no_caller(), (state, _) => accounting.collect(edit state))
+        else return "EMPTY"
+      replies.batch(id, database.state().batch(id))
+    }
+    :batch(id) => replies.batch(id, database.state().batch(id))
   }
 }
 

@@ -1,0 +1,19 @@
+// Writes the replies that have more than a word or two. README.md describes them.
+import ./amounts { Amount, ControlTotals }
+import ./batches { Batch, BatchId }
+import ./names { Item }
+
+pub fn batch(id: BatchId, sealed: Batch) -> Text {
+  var reply = "BATCH {id}\n"
+  for index, line in sealed.lines { reply.add("{index + 1} {entry(line.item, line.amount)}\n") }
+  reply + "END {control_totals(sealed.totals)}"
+}
+
+fn entry(item: Item, amount: Amount) -> Text {
+  (report, track, territory) = item
+  "{report.month} {report.service} {territory} {numbers(amount)} {track}"
+}
+
+fn control_totals(totals: ControlTotals) -> Text { "{totals.lines} {numbers(totals.amount)}" }
+
+fn numbers(amount: Amount) -> Text { "{amount.plays} {amount.cents}" }
