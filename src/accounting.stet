@@ -1,5 +1,7 @@
-// Hands batches to the accounting client.
-import ./batches { Batch, BatchId, Line }
+// Hands batches to the accounting client, and records its answers.
+import ./amounts { ControlTotals }
+import ./batches { Acknowledgment, Batch, BatchId, Line }
+import ./refusals { Refusal }
 import ./state { State }
 
 // Returns the batch that's waiting to be acknowledged, or else seals one from the oldest months'
@@ -23,4 +25,33 @@ pub fn collect(edit state: State, max_lines: Size = batches.max_lines) -> BatchI
   id: BatchId = state.batches.size() + 1
   state.batches.insert(id, Batch(lines))
   id
+}
+
+// Returns the totals of the lines that were accepted. A client that missed the reply can send the
+// same acknowledgment again.
+pub fn acknowledge(edit state: State, id: BatchId, acknowledgment: Acknowledgment) -> ControlTotals
+    fails Refusal {
+  batch = state.batch(id)
+  batch.check(acknowledgment)
+
+  if state.acknowledgments.get(id) is some(earlier) {
+    if earlier != acknowledgment { fail Refusal.acknowledged }
+  } else {
+    state.acknowledgments.insert(id, acknowledgment)
+    settle(edit state, batch, acknowledgment)
+  }
+
+  batch.accepted_totals(acknowledgment)
+}
+
+fn settle(edit state: State, batch: Batch, acknowledgment: Acknowledgment) {
+  for index, line in batch.lines {
+    var position = state.positions.get(line.item) else panic("a sealed line has a position")
+    match acknowledgment.rejection(index) {
+      some(reason) => position.reject(line.amount, reason)
+      none => position.accept(line.amount)
+    }
+
+    state.save_position(line.item, position)
+  }
 }

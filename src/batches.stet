@@ -1,7 +1,8 @@
 // A sealed batch. Other modules can't write its fields, and none of its methods changes it.
 import server/store
 import ./amounts { Amount, ControlTotals }
-import ./names { Item }
+import ./names { Item, Reason }
+import ./refusals { Refusal }
 
 // A line is the difference of two figures, which reports.stet keeps within 10^15. So this many add
 // up to well within an Int.
@@ -9,6 +10,8 @@ pub const max_lines = 1_000
 
 // They have no gaps, so that a client can tell if it missed one.
 pub type BatchId = Int where it >= 1
+
+pub type LineNumber = Int where 1 <= it <= max_lines
 
 // An adjustment to what the accountants have accepted for an item.
 pub data Line { item: Item, amount: Amount }
@@ -26,6 +29,36 @@ pub fn Batch.new(take lines: List<Line>) -> Batch {
 
   totals = totals_of(lines)
   Batch { lines, totals }
+}
+
+// The totals are those of the whole batch. Each line that isn't rejected is accepted.
+pub data Acknowledgment { totals: ControlTotals, rejections: Map<LineNumber, Reason> }
+
+pub fn Acknowledgment.rejection(self, index: Size) -> Reason? {
+  @rejections.get(try LineNumber.of(index + 1))
+}
+
+pub fn Batch.check(self, acknowledgment: Acknowledgment) fails Refusal {
+  spec given = acknowledgment.totals
+  claim succeeds
+    == (given.lines == @lines.size
+      and given.amount.plays == @lines.sum(line => line.amount.plays)
+      and given.amount.cents == @lines.sum(line => line.amount.cents)
+      and every number, _ in acknowledgment.rejections { number <= @lines.size })
+
+  if acknowledgment.totals != @totals { fail Refusal.wrong_totals }
+  if acknowledgment.rejections.any((number, _) => number > @lines.size) {
+    fail Refusal.no_such_line
+  }
+}
+
+pub fn Batch.accepted_totals(self, acknowledgment: Acknowledgment) -> ControlTotals {
+  var accepted = List<Line>()
+  for index, line in @lines {
+    if acknowledgment.rejection(index) is none { accepted.push(line) }
+  }
+
+  totals_of(accepted)
 }
 
 fn totals_of(lines: [Line]) -> ControlTotals {

@@ -2,9 +2,10 @@
 import server/saved_state
 import ./accounting
 import ./amounts { Amount }
+import ./batches { Acknowledgment, LineNumber }
 import ./catalog
 import ./intake
-import ./names { Item, ReportId, Territory, TrackId, TrackName }
+import ./names { Item, Reason, ReportId, Territory, TrackId, TrackName }
 import ./positions { Position }
 import ./protocol
 import ./reports { Header, Report, Revision }
@@ -40,6 +41,16 @@ pub fn send_report(edit state: State, revision: Revision, lines: [Str]) -> Size 
 pub fn collect_lines(edit state: State) -> List<(Item, Amount)> {
   id = accounting.collect(edit state) else return []
   state.batch(id).lines.map(line => (line.item, line.amount))
+}
+
+// Acknowledges the open batch with the right totals.
+pub fn acknowledge_open(edit state: State, rejected: [LineNumber] = []) {
+  id = state.open_batch() else panic("no batch is open")
+  rejections: Map<LineNumber, Reason> = Map.of(rejected, number => (number, "disputed"))
+  _ = accounting.acknowledge(edit state, id, Acknowledgment {
+    totals: state.batch(id).totals,
+    rejections,
+  })
 }
 
 pub fn position(state: State, track: TrackName, territory: Territory = "US") -> Position {

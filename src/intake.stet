@@ -47,5 +47,5 @@ fn adjust(edit state: State, key: Item, change: Amount) {
   (_, track, _) = key
   var position = state.positions.get(key) else Position(state.is_in_catalog(track))
   position.adjust(change)
-  if position.is_blank() { state.positions.remove(key) } else { state.positions.put(key, position) }
+  state.save_position(key, position)
 }

@@ -81,6 +81,54 @@ test "clients that collect at once get the same batch" {
   })
 }
 
+test "a wrong acknowledgment is refused, and leaves the batch open" {
+  with_server(() => {
+    send_first_report()
+    expect send("accountant", "COLLECT") == first_batch
+    for end in [
+      "END 1 15 6",
+      "END 2 16 6",
+      "END 2 15 5",
+      "END 2 6 15",
+      "REJECT 1 why\nEND 1 10 4",
+    ] {
+      expect send("accountant", "ACK 1\n{end}") == "ERR wrong_totals"
+    }
+
+    expect send("accountant", "ACK 2\nEND 2 15 6") == "ERR no_such_batch"
+    expect send("accountant", "ACK 1\nREJECT 3 why\nEND 2 15 6") == "ERR no_such_line"
+    expect send("twice", "ACK 1\nREJECT 1 why\nREJECT 1 why\nEND 2 15 6") == "ERR malformed 3"
+    expect send("accountant", "COLLECT") == first_batch
+  })
+}
+
+test "an acknowledgment can be repeated, but not changed" {
+  with_server(() => {
+    send_first_report()
+    expect send("accountant", "COLLECT") == first_batch
+    for _ in 0..2 {
+      expect send("accountant", "ACK 1\nREJECT 1 no contract\nEND 2 15 6") == "OK 1 10 4"
+    }
+
+    expect send("accountant", "ACK 1\nEND 2 15 6") == "ERR acknowledged"
+    expect send("accountant", "COLLECT") == "EMPTY"
+    expect send("accountant", "BATCH 1") == first_batch
+  })
+}
+
+test "of the clients that acknowledge a batch differently at once, only one succeeds" {
+  with_server(() => {
+    send_first_report()
+    expect send("accountant", "COLLECT") == first_batch
+    answers = simulate(only: [], () => {
+      tasks.map_index(2, i => send("client-{i}", "ACK 1\nREJECT {i + 1} why\nEND 2 15 6"))
+    })
+
+    expect answers == ["OK 1 10 4", "ERR acknowledged"]
+      or answers == ["ERR acknowledged", "OK 1 5 2"]
+  })
+}
+
 test "a change that can't be saved isn't confirmed" {
   with_server(() => {
     expect send("editor", "TRACK A") == "OK"

@@ -1,10 +1,15 @@
 // Parses the lines that clients send. README.md lists the commands.
 import ./amounts { Amount, ControlTotals }
-import ./batches { BatchId }
-import ./names { Month, ReportId, Service, Territory, TrackId, TrackName }
+import ./batches { BatchId, LineNumber }
+import ./names { Month, Reason, ReportId, Service, Territory, TrackId, TrackName }
 import ./reports { Cents, Plays, Revision }
 
-pub type Command = add_track(TrackId) | report(reports.Header) | collect | batch(BatchId)
+pub type Command =
+  | add_track(TrackId)
+  | report(reports.Header)
+  | collect
+  | batch(BatchId)
+  | acknowledge(BatchId)
 
 pub fn parse_command(line: Str) -> Command? {
   match line.split(' ').list()[..] {
@@ -15,6 +20,7 @@ pub fn parse_command(line: Str) -> Command? {
     })
     ["COLLECT"] => :collect
     ["BATCH", id] => :batch(try BatchId.of(try id.to_int()))
+    ["ACK", id] => :acknowledge(try BatchId.of(try id.to_int()))
     else => none
   }
 }
@@ -27,6 +33,11 @@ pub fn parse_report_line(line: Str) -> reports.Line? {
     cents: try Cents.of(try cents.to_int()),
     track: try TrackName.of(try after_words(line, 3)),
   }
+}
+
+pub fn parse_rejection(line: Str) -> (LineNumber, Reason)? {
+  ["REJECT", number, ..] = line.split(' ').list()[..] else return none
+  (try LineNumber.of(try number.to_int()), try Reason.of(try after_words(line, 2)))
 }
 
 // Parses the last line of a request that has several.

@@ -24,6 +24,9 @@ test "a malformed report line is refused" {
   expect parse_report_line(line) is none
 }
 
+expect parse_rejection("REJECT 2 no contract") == (2, "no contract")
+expect parse_rejection(each("REJECT 2", "REJECT 2 ", "REJECT 0 why", "ACCEPT 2 why")) is none
+
 expect parse_end("END 2 30 -7")
   == ControlTotals { lines: 2, amount: Amount { plays: 30, cents: -7 } }
 
@@ -52,5 +55,5 @@ test "a malformed command is refused" {
 }
 
 test "no line makes a parser panic" (line: Text) {
-  _ = (parse_command(line), parse_report_line(line), parse_end(line))
+  _ = (parse_command(line), parse_report_line(line), parse_rejection(line), parse_end(line))
 }

@@ -1,7 +1,9 @@
 // Why a well-formed request was refused. The client gets "ERR" and the case's name, and nothing
 // changes.
 pub type Refusal =
-  | wrong_totals   // The END line doesn't match the report.
+  | wrong_totals   // The END line doesn't match the report or the batch.
   | stale          // The server has a later revision of the report.
   | conflict       // The server has this revision, with other figures.
   | no_such_batch  // No batch has that id.
+  | no_such_line   // A rejected line isn't in the batch.
+  | acknowledged   // The batch was already acknowledged, with other rejections.

@@ -14,6 +14,6 @@ fn entry(item: Item, amount: Amount) -> Text {
   "{report.month} {report.service} {territory} {numbers(amount)} {track}"
 }
 
-fn control_totals(totals: ControlTotals) -> Text { "{totals.lines} {numbers(totals.amount)}" }
+pub fn control_totals(totals: ControlTotals) -> Text { "{totals.lines} {numbers(totals.amount)}" }
 
 fn numbers(amount: Amount) -> Text { "{amount.plays} {amount.cents}" }

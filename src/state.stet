@@ -2,7 +2,7 @@
 import server/saved_state
 import server/store
 import ./amounts { Amount, nothing }
-import ./batches { Batch, BatchId }
+import ./batches { Acknowledgment, Batch, BatchId }
 import ./names { Item, ReportId, TrackId, TrackName }
 import ./positions { Position }
 import ./refusals { Refusal }
@@ -32,6 +32,7 @@ pub type State {
   pub figures: store.Table<Item, Figure> = store.Table(),  // by the report's name for the track
   pub positions: store.Table<Item, Position, store.InMemory, PositionIndexes> = store.Table(),
   pub batches: store.Table<BatchId, Batch> = store.Table(),
+  pub acknowledgments: store.Table<BatchId, Acknowledgment> = store.Table(),
 }
 
 pub State is store.Tables
@@ -46,6 +47,15 @@ pub State is saved_state.Stored {
 
     batches_stay = after.batches.all_old_rows(before.batches, _ => false)
     tx.guard_rule("a sealed batch never changes", batches_stay)
+
+    acknowledgments_stay = after.acknowledgments.all_old_rows(before.acknowledgments, _ => false)
+    tx.guard_rule("an acknowledgment never changes", acknowledgments_stay)
+
+    totals_match = after.acknowledgments.all_changes(before.acknowledgments, (id, _, added) => {
+      added is none or after.batches.get(id)?.totals == added?.totals
+    })
+
+    tx.guard_rule("an acknowledgment has its batch's totals", totals_match)
 
     books_balance = positions_match_figures(before, after, amount => amount.plays)
       and positions_match_figures(before, after, amount => amount.cents)
@@ -75,8 +85,15 @@ pub fn State.is_in_catalog(self, name: TrackName) -> Bool {
   TrackId.of(name) is some(id) and @catalog.has(id)
 }
 
+pub fn State.save_position(edit self, item: Item, take position: Position) {
+  if position.is_blank() { @positions.remove(item) } else { @positions.put(item, position) }
+}
+
 // The batch that's waiting to be acknowledged.
-pub fn State.open_batch(self) -> BatchId? { BatchId.of(@batches.size()) }
+pub fn State.open_batch(self) -> BatchId? {
+  last = try BatchId.of(@batches.size())
+  if @acknowledgments.has(last) { none } else { last }
+}
 
 pub fn State.batch(self, id: BatchId) -> Batch fails Refusal {
   @batches.get(id) else fail Refusal.no_such_batch

@@ -1,5 +1,8 @@
 // These tests break each of the store's rules on purpose, which the commands never do.
-import ./helpers { amount, collect_lines, is_allowed, item, send_report, state_with_tracks }
+import ./amounts { ControlTotals }
+import ./helpers {
+  acknowledge_open, amount, collect_lines, is_allowed, item, send_report, state_with_tracks,
+}
 
 fn state_with_report() -> State {
   var state = state_with_tracks(["A", "B"])
@@ -37,4 +40,20 @@ test "a sealed batch can't be replaced or removed" {
 
   removed.batches.remove(1)
   expect not is_allowed(before, removed)
+}
+
+test "an acknowledgment needs its batch's totals, and can't be taken back" {
+  var before = state_with_report()
+  _ = collect_lines(edit before)
+  var wrong = copy before, right = copy before
+  totals = ControlTotals { lines: 2, amount: amount(17, 8) }
+  wrong.acknowledgments.insert(each(1, 2), Acknowledgment { totals, rejections: Map() })
+  expect not is_allowed(before, wrong)
+
+  acknowledge_open(edit right)
+  expect is_allowed(before, right)
+
+  var taken_back = copy right
+  taken_back.acknowledgments.remove(1)
+  expect not is_allowed(right, taken_back)
 }

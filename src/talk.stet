@@ -6,8 +6,10 @@ import server/listener { Connection }
 import server/rules
 import ./accounting
 import ./amounts { ControlTotals }
+import ./batches { Acknowledgment, BatchId, LineNumber }
 import ./catalog
 import ./intake
+import ./names { Reason }
 import ./protocol
 import ./refusals { Refusal }
 import ./replies
@@ -60,6 +62,7 @@ fn respond(edit connection: Connection) -> Text {
       replies.batch(id, database.state().batch(id))
     }
     :batch(id) => replies.batch(id, database.state().batch(id))
+    :acknowledge(id) => receive_acknowledgment(edit connection, id)
   }
 }
 
@@ -75,6 +78,23 @@ fn receive_report(edit connection: Connection, header: reports.Header) -> Text {
   changed =
     database.change(rules.no_caller(), (state, _) => intake.submit(edit state, report, totals))
   "OK {changed}"
+}
+
+fn receive_acknowledgment(edit connection: Connection, id: BatchId) -> Text {
+  var rejections = Map<LineNumber, Reason>()
+  totals = read_body(edit connection, line => {
+    (number, reason) = protocol.parse_rejection(line) else return false
+    if rejections.has(number) { return false }
+    rejections[number] = reason
+    true
+  })
+
+  acknowledgment = Acknowledgment { totals, rejections }
+  accepted = database.change(
+    rules.no_caller(),
+    (state, _) => accounting.acknowledge(edit state, id, acknowledgment),
+  )
+  "OK {replies.control_totals(accepted)}"
 }
 
 // Reads the rest of a request, up to its END line. `take_line` returns false for a bad line.
