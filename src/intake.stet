@@ -31,16 +31,19 @@ fn changed_items(state: State, report: Report) -> List<Item> {
   (stored + added).filter(item => state.reported(item) != report.figure(item))
 }
 
-// Takes an item's old figure out of its position, and puts the new one in.
-fn set_figure(edit state: State, item: Item, amount: Amount) {
+// Takes an item's old figure out of its position, and puts the new one in the position of the track
+// that its name stands for now.
+pub fn set_figure(edit state: State, item: Item, amount: Amount) {
   if state.figures.get(item) is some(earlier) {
     state.figures.remove(item)
     adjust(edit state, earlier.position, earlier.amount.negated())
   }
 
   if amount == nothing { return }
-  state.figures.insert(item, Figure { amount, position: item })
-  adjust(edit state, item, amount)
+  (report, name, territory) = item
+  position: Item = (report, state.track_for(report.service, name), territory)
+  state.figures.insert(item, Figure { amount, position })
+  adjust(edit state, position, amount)
 }
 
 fn adjust(edit state: State, key: Item, change: Amount) {

@@ -16,7 +16,7 @@ fn send(connection: Str, request: Str) -> Text {
 
 test "a track is added to the catalog once" {
   with_server(() => {
-    expect send("editor", "TRACK A\nTRACK B\r\nTRACK A") == "OK\nOK\nOK"
+    expect send("editor", "TRACK A\nTRACK B\r\nTRACK A") == "OK 0\nOK 0\nOK 0"
     expect stored_rows("catalog").size == 2
   })
 }
@@ -52,7 +52,7 @@ test "a report is taken only if it's whole and its control totals match" {
 
 // Leaves two lines pending, which make `first_batch`, and one held.
 fn send_first_report() {
-  expect send("editor", "TRACK A") == "OK"
+  expect send("editor", "TRACK A") == "OK 0"
   expect send("service", "REPORT 2026-11 tide 1\nUS 10 4 A\nDE 5 2 A\nUS 3 1 Song B\nEND 3 18 7")
     == "OK 3"
 }
@@ -129,19 +129,32 @@ test "of the clients that acknowledge a batch differently at once, only one succ
   })
 }
 
+test "a line that's matched while a batch is out enters the next one" {
+  with_server(() => {
+    send_first_report()
+    expect send("accountant", "COLLECT") == first_batch
+    expect send("editor", "MATCH tide B Song B") == "ERR no_such_track"
+    expect send("editor", "TRACK B\nMATCH tide B Song B") == "OK 0\nOK 1"
+
+    expect send("accountant", "COLLECT") == first_batch
+    expect send("accountant", "ACK 1\nEND 2 15 6") == "OK 2 15 6"
+    expect send("accountant", "COLLECT") == "BATCH 2\n1 2026-11 tide US 3 1 B\nEND 1 3 1"
+  })
+}
+
 test "a change that can't be saved isn't confirmed" {
   with_server(() => {
-    expect send("editor", "TRACK A") == "OK"
+    expect send("editor", "TRACK A") == "OK 0"
     set_disk_fault(:full)
     expect send("editor", "TRACK B") == "ERR not_saved"
     set_disk_fault(:ok)
-    expect send("editor", "TRACK B") == "OK"
+    expect send("editor", "TRACK B") == "OK 0"
   })
 }
 
 test "a shutdown doesn't wait for an idle client" {
   with_server(() => {
-    expect send("editor", "TRACK A") == "OK"
+    expect send("editor", "TRACK A") == "OK 0"
     since = checkpoint()
     send_sigterm()
     expect since.exit_codes() == [0]

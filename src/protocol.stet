@@ -6,6 +6,7 @@ import ./reports { Cents, Plays, Revision }
 
 pub type Command =
   | add_track(TrackId)
+  | match_name(Service, TrackName, TrackId)
   | report(reports.Header)
   | collect
   | batch(BatchId)
@@ -14,6 +15,11 @@ pub type Command =
 pub fn parse_command(line: Str) -> Command? {
   match line.split(' ').list()[..] {
     ["TRACK", id] => :add_track(try TrackId.of(id))
+    ["MATCH", service, track, ..] => :match_name(
+      try Service.of(service),
+      try TrackName.of(try after_words(line, 3)),
+      try TrackId.of(track),
+    )
     ["REPORT", month, service, revision] => :report(reports.Header {
       id: try parse_report_id(month, service),
       revision: try Revision.of(try revision.to_int()),

@@ -41,6 +41,7 @@ test "a malformed command is refused" {
     "TRACK A B",
     "TRACK é",
     "track A",
+    "MATCH tide A",
     "REPORT 2026-11 tide",
     "REPORT 2026-11 tide 0",
     "REPORT 2026-11 Tide 1",

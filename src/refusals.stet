@@ -7,3 +7,4 @@ pub type Refusal =
   | no_such_batch  // No batch has that id.
   | no_such_line   // A rejected line isn't in the batch.
   | acknowledged   // The batch was already acknowledged, with other rejections.
+  | no_such_track  // The catalog has no track with that id.

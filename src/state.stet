@@ -3,21 +3,35 @@ import server/saved_state
 import server/store
 import ./amounts { Amount, nothing }
 import ./batches { Acknowledgment, Batch, BatchId }
-import ./names { Item, ReportId, TrackId, TrackName }
+import ./names { Item, ReportId, Service, TrackId, TrackName }
 import ./positions { Position }
 import ./refusals { Refusal }
 import ./reports { Revision }
 
 pub data Track {}
+pub data Match { track: TrackId }
 pub data Latest { revision: Revision }
 
-// A figure from one of the latest reports, and the key of the position that it counts toward.
+// A figure from one of the latest reports. Its key has the report's name for the track, and the key
+// of the position that it counts toward has the track which that name stands for.
 pub data Figure { amount: Amount, position: Item }
 
-pub data PositionIndexes { queue: store.Index<Text> }
+pub data FigureIndexes { name: store.Index<(Service, TrackName)> }
+
+pub FigureIndexes is store.Indexes<Item, Figure> {
+  fn add_keys(edit self, item: Item, _figure: Figure) {
+    (report, name, _) = item
+    @name.add((report.service, name))
+  }
+}
+
+pub data PositionIndexes { queue: store.Index<Text>, unmatched: store.Index<TrackName> }
 
 pub PositionIndexes is store.Indexes<Item, Position> {
-  fn add_keys(edit self, _item: Item, position: Position) {
+  fn add_keys(edit self, item: Item, position: Position) {
+    (_, track, _) = item
+    if not position.is_recognized { @unmatched.add(track) }
+
     match position.status() {
       :pending => @queue.add("pending")
       :unmatched | :rejected(_) => @queue.add("held")
@@ -28,8 +42,9 @@ pub PositionIndexes is store.Indexes<Item, Position> {
 
 pub type State {
   pub catalog: store.Table<TrackId, Track> = store.Table(),
+  pub matches: store.Table<(Service, TrackName), Match> = store.Table(),
   pub reports: store.Table<ReportId, Latest> = store.Table(),
-  pub figures: store.Table<Item, Figure> = store.Table(),  // by the report's name for the track
+  pub figures: store.Table<Item, Figure, store.InMemory, FigureIndexes> = store.Table(),
   pub positions: store.Table<Item, Position, store.InMemory, PositionIndexes> = store.Table(),
   pub batches: store.Table<BatchId, Batch> = store.Table(),
   pub acknowledgments: store.Table<BatchId, Acknowledgment> = store.Table(),
@@ -47,6 +62,12 @@ pub State is saved_state.Stored {
 
     batches_stay = after.batches.all_old_rows(before.batches, _ => false)
     tx.guard_rule("a sealed batch never changes", batches_stay)
+
+    tracks_are_known = after.batches.all_changes(before.batches, (_, _, added) => {
+      added is not some(batch) or batch.lines.all(line => after.is_in_catalog(line.item.1))
+    })
+
+    tx.guard_rule("a batch has only tracks from the catalog", tracks_are_known)
 
     acknowledgments_stay = after.acknowledgments.all_old_rows(before.acknowledgments, _ => false)
     tx.guard_rule("an acknowledgment never changes", acknowledgments_stay)
@@ -80,6 +101,11 @@ inline fn positions_match_figures(
 
 // What the latest report gives for an item.
 pub fn State.reported(self, item: Item) -> Amount { @figures.get(item)?.amount else nothing }
+
+// A name that has no match stands for itself, whether or not it's in the catalog.
+pub fn State.track_for(self, service: Service, name: TrackName) -> TrackName {
+  if @matches.get((service, name)) is some(found) { found.track } else { name }
+}
 
 pub fn State.is_in_catalog(self, name: TrackName) -> Bool {
   TrackId.of(name) is some(id) and @catalog.has(id)

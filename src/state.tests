@@ -57,3 +57,10 @@ test "an acknowledgment needs its batch's totals, and can't be taken back" {
   taken_back.acknowledgments.remove(1)
   expect not is_allowed(right, taken_back)
 }
+
+test "a batch can't have a track that isn't in the catalog" {
+  before = state_with_report()
+  var after = copy before
+  after.batches.insert(1, Batch([batches.Line { item: item("Unknown"), amount: amount(1, 1) }]))
+  expect not is_allowed(before, after)
+}

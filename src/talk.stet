@@ -52,8 +52,15 @@ fn respond(edit connection: Connection) -> Text {
   command = protocol.parse_command(line) else fail Malformed { line_number: 1 }
   match command {
     :add_track(id) => {
-      _ = database.change(rules.no_caller(), (state, _) => catalog.add_track(edit state, id))
-      "OK"
+      released = database.change(rules.no_caller(), (state, _) => catalog.add_track(edit state, id))
+      "OK {released}"
+    }
+    :match_name(service, name, track) => {
+      moved = database.change(
+        rules.no_caller(),
+        (state, _) => catalog.match_name(edit state, service, name, track),
+      )
+      "OK {moved}"
     }
     :report(header) => receive_report(edit connection, header)
     :collect => {
