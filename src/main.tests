@@ -142,6 +142,24 @@ test "a line that's matched while a batch is out enters the next one" {
   })
 }
 
+test "a rejected line is listed with its reason until it's released" {
+  with_server(() => {
+    send_first_report()
+    expect send("accountant", "COLLECT") == first_batch
+    expect send("accountant", "ACK 1\nREJECT 1 no contract\nEND 2 15 6") == "OK 1 10 4"
+
+    unmatched = "UNMATCHED 2026-11 tide US 3 1 Song B"
+    expect send("editor", "HELD")
+      == "REJECTED 2026-11 tide DE 5 2 A no contract\n{unmatched}\nEND 2"
+    expect send("editor", "HELD 2026-11 tide DE A") == "{unmatched}\nEND 1"
+    expect send("editor", "HELD 2026-11 tide US Song B") == "END 0"
+
+    expect send("editor", "RELEASE 2026-11 tide DE A") == "OK"
+    expect send("editor", "RELEASE 2026-11 tide DE A") == "ERR not_rejected"
+    expect send("accountant", "COLLECT") == "BATCH 2\n1 2026-11 tide DE 5 2 A\nEND 1 5 2"
+  })
+}
+
 test "a change that can't be saved isn't confirmed" {
   with_server(() => {
     expect send("editor", "TRACK A") == "OK 0"

@@ -1,7 +1,7 @@
 // Parses the lines that clients send. README.md lists the commands.
 import ./amounts { Amount, ControlTotals }
 import ./batches { BatchId, LineNumber }
-import ./names { Month, Reason, ReportId, Service, Territory, TrackId, TrackName }
+import ./names { Item, Month, Reason, ReportId, Service, Territory, TrackId, TrackName }
 import ./reports { Cents, Plays, Revision }
 
 pub type Command =
@@ -11,6 +11,8 @@ pub type Command =
   | collect
   | batch(BatchId)
   | acknowledge(BatchId)
+  | held(after: Item?)
+  | release(Item)
 
 pub fn parse_command(line: Str) -> Command? {
   match line.split(' ').list()[..] {
@@ -27,6 +29,9 @@ pub fn parse_command(line: Str) -> Command? {
     ["COLLECT"] => :collect
     ["BATCH", id] => :batch(try BatchId.of(try id.to_int()))
     ["ACK", id] => :acknowledge(try BatchId.of(try id.to_int()))
+    ["HELD"] => :held(none)
+    ["HELD", ..] => :held(try parse_item(try after_words(line, 1)))
+    ["RELEASE", ..] => :release(try parse_item(try after_words(line, 1)))
     else => none
   }
 }
@@ -51,6 +56,12 @@ pub fn parse_end(line: Str) -> ControlTotals? {
   ["END", lines, plays, cents] = line.split(' ').list()[..] else return none
   amount = Amount { plays: try plays.to_int(), cents: try cents.to_int() }
   ControlTotals { lines: try lines.to_int(), amount }
+}
+
+fn parse_item(text: Str) -> Item? {
+  [month, service, territory, ..] = text.split(' ').list()[..] else return none
+  track = try TrackName.of(try after_words(text, 3))
+  (try parse_report_id(month, service), track, try Territory.of(territory))
 }
 
 fn parse_report_id(month: Str, service: Str) -> ReportId? {

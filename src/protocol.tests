@@ -51,6 +51,8 @@ test "a malformed command is refused" {
     "REPORT 2026-11-01 tide 1",
     "COLLECT 1",
     "BATCH 0",
+    "HELD 2026-11 tide US",
+    "RELEASE",
   )
   expect parse_command(line) is none
 }

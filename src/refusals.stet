@@ -8,3 +8,4 @@ pub type Refusal =
   | no_such_line   // A rejected line isn't in the batch.
   | acknowledged   // The batch was already acknowledged, with other rejections.
   | no_such_track  // The catalog has no track with that id.
+  | not_rejected   // No rejected line is held for that item.

@@ -1,12 +1,25 @@
 // Writes the replies that have more than a word or two. README.md describes them.
 import ./amounts { Amount, ControlTotals }
 import ./batches { Batch, BatchId }
+import ./held { HeldLine }
 import ./names { Item }
 
 pub fn batch(id: BatchId, sealed: Batch) -> Text {
   var reply = "BATCH {id}\n"
   for index, line in sealed.lines { reply.add("{index + 1} {entry(line.item, line.amount)}\n") }
   reply + "END {control_totals(sealed.totals)}"
+}
+
+pub fn held_lines(lines: [HeldLine]) -> Text {
+  var reply = ""
+  for line in lines {
+    reply.add(match line.cause {
+      :unmatched => "UNMATCHED {entry(line.item, line.amount)}\n"
+      :rejected(reason) => "REJECTED {entry(line.item, line.amount)} {reason}\n"
+    })
+  }
+
+  reply + "END {lines.size}"
 }
 
 fn entry(item: Item, amount: Amount) -> Text {

@@ -8,6 +8,7 @@ import ./accounting
 import ./amounts { ControlTotals }
 import ./batches { Acknowledgment, BatchId, LineNumber }
 import ./catalog
+import ./held
 import ./intake
 import ./names { Reason }
 import ./protocol
@@ -70,6 +71,11 @@ fn respond(edit connection: Connection) -> Text {
     }
     :batch(id) => replies.batch(id, database.state().batch(id))
     :acknowledge(id) => receive_acknowledgment(edit connection, id)
+    :held(after) => replies.held_lines(held.page(database.state(), after))
+    :release(item) => {
+      database.change(rules.no_caller(), (state, _) => held.release(edit state, item))
+      "OK"
+    }
   }
 }
 
