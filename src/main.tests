@@ -160,6 +160,24 @@ test "a rejected line is listed with its reason until it's released" {
   })
 }
 
+test "the totals follow each line from pending to accepted or held" {
+  with_server(() => {
+    send_first_report()
+    before_acknowledgment = "OK reported 18 7 accepted 0 0 pending 15 6 held 3 1"
+    expect send("auditor", "TOTALS") == before_acknowledgment
+    expect send("accountant", "COLLECT") == first_batch
+    expect send("auditor", "TOTALS") == before_acknowledgment
+
+    expect send("accountant", "ACK 1\nREJECT 1 why\nEND 2 15 6") == "OK 1 10 4"
+    expect send("service", "REPORT 2026-12 tide 1\nUS 100 -40 A\nEND 1 100 -40") == "OK 1"
+    expect send("auditor", "TOTALS") == "OK reported 118 -33 accepted 10 4 pending 100 -40 held 8 3"
+    expect send("auditor", "TOTALS 2026-11 tide")
+      == "OK reported 18 7 accepted 10 4 pending 0 0 held 8 3"
+    expect send("auditor", "TOTALS 2026-11 wave")
+      == "OK reported 0 0 accepted 0 0 pending 0 0 held 0 0"
+  })
+}
+
 test "a change that can't be saved isn't confirmed" {
   with_server(() => {
     expect send("editor", "TRACK A") == "OK 0"

@@ -13,6 +13,7 @@ pub type Command =
   | acknowledge(BatchId)
   | held(after: Item?)
   | release(Item)
+  | totals(only: ReportId?)
 
 pub fn parse_command(line: Str) -> Command? {
   match line.split(' ').list()[..] {
@@ -32,6 +33,8 @@ pub fn parse_command(line: Str) -> Command? {
     ["HELD"] => :held(none)
     ["HELD", ..] => :held(try parse_item(try after_words(line, 1)))
     ["RELEASE", ..] => :release(try parse_item(try after_words(line, 1)))
+    ["TOTALS"] => :totals(none)
+    ["TOTALS", month, service] => :totals(try parse_report_id(month, service))
     else => none
   }
 }

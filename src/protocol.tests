@@ -53,6 +53,7 @@ test "a malformed command is refused" {
     "BATCH 0",
     "HELD 2026-11 tide US",
     "RELEASE",
+    "TOTALS 2026-11",
   )
   expect parse_command(line) is none
 }

@@ -3,6 +3,7 @@ import ./amounts { Amount, ControlTotals }
 import ./batches { Batch, BatchId }
 import ./held { HeldLine }
 import ./names { Item }
+import ./totals { Sum, Totals }
 
 pub fn batch(id: BatchId, sealed: Batch) -> Text {
   var reply = "BATCH {id}\n"
@@ -21,6 +22,13 @@ pub fn held_lines(lines: [HeldLine]) -> Text {
 
   reply + "END {lines.size}"
 }
+
+pub fn sums(books: Totals) -> Text {
+  "OK reported {sum(books.reported)} accepted {sum(books.accepted)} "
+    + "pending {sum(books.pending)} held {sum(books.held)}"
+}
+
+fn sum(total: Sum) -> Text { "{total.plays} {total.cents}" }
 
 fn entry(item: Item, amount: Amount) -> Text {
   (report, track, territory) = item

@@ -1,5 +1,6 @@
 // Handles one connection. A change gets its reply only once it's on disk, and a query sees only
 // what's on disk.
+import cores
 import error
 import net
 import server/listener { Connection }
@@ -16,6 +17,7 @@ import ./refusals { Refusal }
 import ./replies
 import ./reports { Report }
 import ./state { database }
+import ./totals as books
 
 const max_line_size = 512
 
@@ -75,6 +77,13 @@ fn respond(edit connection: Connection) -> Text {
     :release(item) => {
       database.change(rules.no_caller(), (state, _) => held.release(edit state, item))
       "OK"
+    }
+    :totals(only) => {
+      // This may read every row, so it takes turns with the other clients.
+      state = database.state()
+      replies.sums(
+        cores.compute(() => books.add_up(state, only)) else fail listener.EndReason.aborted
+      )
     }
   }
 }
