@@ -198,3 +198,69 @@ test "a shutdown doesn't wait for an idle client" {
     expect elapsed_ms < 1000
   })
 }
+
+// `simulate` runs each of these many times, with a crash, a power loss, a full disk or a failed
+// sync at each write in turn. Then the client does what a real one would, and sends its request
+// again.
+
+test "whatever fails, a revision is taken whole or not at all, and only once" {
+  with_server(() => {
+    send_first_report()
+    revision = "REPORT 2026-11 tide 2\nUS 9 9 A\nEND 1 9 9"
+    reply = simulate(() => send("service", revision))
+
+    retry = send("retry", revision)
+    expect retry == "OK 0" or (retry == "OK 3" and (reply == "" or reply.starts_with("ERR")))
+    if reply == "ERR not_saved" { expect retry == "OK 3" }
+    expect send("auditor", "TOTALS") == "OK reported 9 9 accepted 0 0 pending 9 9 held 0 0"
+  })
+}
+
+test "whatever fails, a batch that a client has seen is never sealed differently" {
+  with_server(() => {
+    send_first_report()
+    reply = simulate(() => send("accountant", "COLLECT"))
+
+    expect send("retry", "REPORT 2026-11 tide 2\nUS 9 9 A\nEND 1 9 9") == "OK 3"
+    retry = send("retry", "COLLECT")
+    is_new = retry == "BATCH 1\n1 2026-11 tide US 9 9 A\nEND 1 9 9"
+    expect retry == first_batch or (is_new and not reply.starts_with("BATCH"))
+  })
+}
+
+test "whatever fails, a confirmed acknowledgment is kept, and no line is accepted twice" {
+  with_server(() => {
+    send_first_report()
+    expect send("accountant", "COLLECT") == first_batch
+    acknowledgment = "ACK 1\nREJECT 1 why\nEND 2 15 6"
+    reply = simulate(() => send("accountant", acknowledgment))
+
+    if reply.starts_with("OK") { expect send("retry", "COLLECT") == "EMPTY" }
+    expect send("retry", acknowledgment) == "OK 1 10 4"
+
+    power_loss()
+    start([])
+    expect send("auditor", "TOTALS") == "OK reported 18 7 accepted 10 4 pending 0 0 held 8 3"
+  })
+}
+
+test "revisions, a match and an acknowledgment that arrive at once leave the latest report" {
+  with_server(() => {
+    send_first_report()
+    expect send("accountant", "COLLECT") == first_batch
+    requests: List<Str> = [
+      "REPORT 2026-11 tide 2\nUS 50 50 A\nEND 1 50 50",
+      "REPORT 2026-11 tide 3\nUS 10 4 A\nUS 4 2 Song B\nEND 2 14 6",
+      "REPORT 2026-11 tide 3\nUS 10 4 A\nUS 4 2 Song B\nEND 2 14 6",
+      "MATCH tide A Song B",
+      "ACK 1\nREJECT 1 why\nEND 2 15 6",
+    ]
+    _ = simulate(
+      only: [],
+      () => tasks.map_index(requests.size, i => send("client-{i}", requests[i])),
+    )
+
+    expect send("accountant", "COLLECT") == "BATCH 2\n1 2026-11 tide US 4 2 A\nEND 1 4 2"
+    expect send("auditor", "TOTALS") == "OK reported 14 6 accepted 10 4 pending 4 2 held 0 0"
+  })
+}
