@@ -16,6 +16,9 @@ data Options is cli.Cli {
   data: cli.File?,  // the folder that holds the books (data by default)
 }
 
+// A report or a match is saved whole, and the largest report is over the store's usual limit.
+const store_options = saved_state.Options { max_change_bytes: system.no_limit }
+
 // There's no sign-in, so only this machine may connect.
 fn listen(port: net.Port) {
   has_listened = listener.serve(
@@ -33,7 +36,7 @@ fn main() {
   system.private_file_modes()  // so that this machine's other users can't read the books
   options = cli.read<Options>("royalty-feed")
   folder: Path = options.data?.path() else "data"
-  with saved_state.Store = database.open_in(folder) {
+  with saved_state.Store = database.open_in(folder, store_options) {
     database.upkeep().run(() => listen(options.port))
   }
 }

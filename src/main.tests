@@ -178,6 +178,19 @@ test "the totals follow each line from pending to accepted or held" {
   })
 }
 
+test "a report waits while eight others are arriving, and other commands don't" {
+  with_server(() => {
+    for i in 0..8 {
+      _ = write_bytes("slow-{i}", "REPORT 2026-11 slow-{i} 1\n", 1s)
+    }
+
+    expect send("service", "REPORT 2026-11 tide 1\nUS 1 1 A\nEND 1 1 1") == ""
+    expect send("accountant", "COLLECT") == "EMPTY"
+    close("slow-0")
+    expect write_bytes("service", "", 1s).bytes() == "OK 1\n"
+  })
+}
+
 test "a change that can't be saved isn't confirmed" {
   with_server(() => {
     expect send("editor", "TRACK A") == "OK 0"

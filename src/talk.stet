@@ -3,8 +3,10 @@
 import cores
 import error
 import net
+import tasks
 import server/listener { Connection }
 import server/rules
+import server/slots
 import ./accounting
 import ./amounts { ControlTotals }
 import ./batches { Acknowledgment, BatchId, LineNumber }
@@ -20,9 +22,14 @@ import ./state { database }
 import ./totals as books
 
 const max_line_size = 512
+const max_reports_at_once = 8
+const max_wait_for_turn = 1m
 
 pub const options: listener.Options = listener.Options {
+  limits: tasks.Limits { cpu: :per_slice(2m) },  // The largest revision can take ten seconds.
   files_per_connection: 0,
+  memory_per_connection: 1 << 20,  // for a batch or a page of held lines
+  request_read_timeout: 5m,
   shutdown_timeout: 10s,
 }
 
@@ -65,7 +72,13 @@ fn respond(edit connection: Connection) -> Text {
       )
       "OK {moved}"
     }
-    :report(header) => receive_report(edit connection, header)
+    :report(header) => {
+      // A report is held in memory until its last line, so only a few may arrive at once.
+      connection.flush()
+      slots.run_when_free("reports", () => max_reports_at_once, max_wait_for_turn, () => {
+        receive_report(edit connection, header)
+      }) else fail listener.EndReason.full
+    }
     :collect => {
       id = database.change(rules.no_caller(), (state, _) => accounting.collect(edit state))
         else return "EMPTY"
