@@ -11,25 +11,22 @@ data Rejection { amount: Amount, reason: Reason }
 
 pub type Position {
   pub readonly is_recognized: Bool,
+  pub readonly reported: Amount = nothing,  // by the latest report
   pub readonly accepted: Amount = nothing,
   pub readonly sealed: Amount = nothing,  // in the batch that's waiting to be acknowledged
   pub readonly unsent: Amount = nothing,  // pending or held, as `status` says
   rejection: Rejection? = none,           // of the last line that was sealed
 }
+  // Every play and every cent is in exactly one place.
+  claim @accepted.plays + @sealed.plays + @unsent.plays == @reported.plays
+  claim @accepted.cents + @sealed.cents + @unsent.cents == @reported.cents
+
   // Nothing reaches the accountants for an unrecognized track.
   claim @is_recognized or (@accepted == nothing and @sealed == nothing)
 
 pub Position is store.Row
 
 pub fn Position.new(is_recognized: Bool) -> Position { Position { is_recognized } }
-
-// The figure that the latest report gives.
-pub fn Position.total(self) -> Amount {
-  claim result.plays == @accepted.plays + @sealed.plays + @unsent.plays
-  claim result.cents == @accepted.cents + @sealed.cents + @unsent.cents
-
-  @accepted.plus(@sealed).plus(@unsent)
-}
 
 pub fn Position.status(self) -> Status {
   claim (result is :up_to_date) == (@unsent == nothing)
@@ -48,9 +45,10 @@ pub fn Position.is_blank(self) -> Bool { self == Position(@is_recognized) }
 
 // Queues a change in what's reported. It's netted against whatever is still unsent.
 pub fn Position.adjust(edit self, change: Amount) {
-  claim @unsent == (old @unsent).plus(change)
+  claim @reported == (old @reported).plus(change)
   claim @accepted == old @accepted and @sealed == old @sealed
 
+  @reported = @reported.plus(change)
   @unsent = @unsent.plus(change)
 }
 
@@ -62,7 +60,7 @@ pub fn Position.seal(edit self) -> Amount {
   require @sealed == nothing  // An earlier line that's still out might yet be rejected.
 
   // The line takes the accountants from what they've accepted to exactly what's reported.
-  claim @accepted.plus(result) == (old self).total() and result != nothing
+  claim @accepted.plus(result) == old @reported and result != nothing
   claim @accepted == old @accepted and @sealed == result and @unsent == nothing
 
   @sealed = replace(edit @unsent, nothing)

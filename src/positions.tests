@@ -32,7 +32,7 @@ test "a correction to an accepted line is sealed as the difference" {
   position.adjust(plays(-30))
   position.accept(plays(100))
   expect position.seal() == plays(-30)
-  expect position.total() == plays(70)
+  expect position.reported == plays(70)
 }
 
 test "a correction to a rejected line is sealed whole, whichever of the two came first" {

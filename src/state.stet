@@ -58,10 +58,12 @@ pub State is saved_state.Stored {
   // This runs after every change, and nothing is saved if a rule is broken.
   fn rules(before: State, after: State, edit tx: saved_state.Tx) {
     tracks_stay = after.catalog.all_old_rows(before.catalog, _ => false)
-    tx.guard_rule("a track stays in the catalog", tracks_stay)
+    kept_tracks_stay = tx.keeps_rule("a track stays in the catalog", tracks_stay)
+    proved require kept_tracks_stay
 
     batches_stay = after.batches.all_old_rows(before.batches, _ => false)
-    tx.guard_rule("a sealed batch never changes", batches_stay)
+    kept_batches_stay = tx.keeps_rule("a sealed batch never changes", batches_stay)
+    proved require kept_batches_stay
 
     tracks_are_known = after.batches.all_changes(before.batches, (_, _, added) => {
       added is not some(batch) or batch.lines.all(line => after.is_in_catalog(line.item.1))
@@ -70,17 +72,26 @@ pub State is saved_state.Stored {
     tx.guard_rule("a batch has only tracks from the catalog", tracks_are_known)
 
     acknowledgments_stay = after.acknowledgments.all_old_rows(before.acknowledgments, _ => false)
-    tx.guard_rule("an acknowledgment never changes", acknowledgments_stay)
+    kept_acknowledgments_stay =
+      tx.keeps_rule("an acknowledgment never changes", acknowledgments_stay)
+    proved require kept_acknowledgments_stay
 
     totals_match = after.acknowledgments.all_changes(before.acknowledgments, (id, _, added) => {
       added is none or after.batches.get(id)?.totals == added?.totals
     })
 
-    tx.guard_rule("an acknowledgment has its batch's totals", totals_match)
+    kept_totals_match = tx.keeps_rule("an acknowledgment has its batch's totals", totals_match)
+    proved require kept_totals_match
 
     books_balance = positions_match_figures(before, after, amount => amount.plays)
       and positions_match_figures(before, after, amount => amount.cents)
     tx.guard_rule("accepted, pending and held lines equal the latest reports", books_balance)
+
+    // `keeps_rule` can't prove `totals_match` through a loop if the key's type has a `where`, so
+    // the same rule is stated again for the prover.
+    if not tx.skips_proof {
+      proved require stays_balanced(before, after)
+    }
   }
 }
 
@@ -95,9 +106,25 @@ inline fn positions_match_figures(
     amount: figure => number(figure.amount),
     totals: after.positions,
     totals_before: before.positions,
-    total: position => number(position.total()),
+    total: position => number(position.reported),
   )
 }
+
+// Each position moves by exactly as much as the figures that count toward it.
+pub spec fn stays_balanced(before: State, after: State) -> Bool {
+  every key: Item {
+    after.figures.sum_change(before.figures, figure => figure.share(key).plays)
+        == after.booked(key).plays - before.booked(key).plays
+      and after.figures.sum_change(before.figures, figure => figure.share(key).cents)
+        == after.booked(key).cents - before.booked(key).cents
+  }
+}
+
+fn Figure.share(self, key: Item) -> Amount {
+  if @position == key { @amount } else { nothing }
+}
+
+pub spec fn State.booked(self, key: Item) -> Amount { @positions.row(key)?.reported else nothing }
 
 // What the latest report gives for an item.
 pub fn State.reported(self, item: Item) -> Amount { @figures.get(item)?.amount else nothing }
