@@ -38,13 +38,15 @@ pub fn Acknowledgment.rejection(self, index: Size) -> Reason? {
   @rejections.get(try LineNumber.of(index + 1))
 }
 
+pub spec fn Acknowledgment.fits(self, batch: Batch) -> Bool {
+  @totals.lines == batch.lines.size
+    and @totals.amount.plays == batch.lines.sum(line => line.amount.plays)
+    and @totals.amount.cents == batch.lines.sum(line => line.amount.cents)
+    and every number, _ in @rejections { number <= batch.lines.size }
+}
+
 pub fn Batch.check(self, acknowledgment: Acknowledgment) fails Refusal {
-  spec given = acknowledgment.totals
-  claim succeeds
-    == (given.lines == @lines.size
-      and given.amount.plays == @lines.sum(line => line.amount.plays)
-      and given.amount.cents == @lines.sum(line => line.amount.cents)
-      and every number, _ in acknowledgment.rejections { number <= @lines.size })
+  claim succeeds == acknowledgment.fits(self)
 
   if acknowledgment.totals != @totals { fail Refusal.wrong_totals }
   if acknowledgment.rejections.any((number, _) => number > @lines.size) {

@@ -8,6 +8,28 @@ import ./state { Figure, Latest, State }
 
 // Makes this the latest report for its month and service, and returns how many figures changed.
 pub fn submit(edit state: State, report: Report, totals: ControlTotals) -> Size fails Refusal {
+  spec id = report.header.id
+  spec last_revision = (old state).reports.row(id)?.revision else 0
+  spec is_identical = every item: Item {
+    if item.0 == id { (old state).reported(item) == report.figure(item) }
+  }
+
+  // The stored figures become this report's, and those of other reports are left alone.
+  claim if succeeds {
+    every item: Item {
+      state.reported(item)
+        == if item.0 == id { report.figure(item) } else { (old state).reported(item) }
+    }
+  }
+
+  // Resending an identical report adds nothing, whatever its revision.
+  claim if is_identical { identical(state.positions, old state.positions) }
+
+  claim succeeds
+    == (totals == report.totals
+      and (report.header.revision > last_revision
+        or (report.header.revision == last_revision and is_identical)))
+
   if totals != report.totals { fail Refusal.wrong_totals }
 
   header = report.header
@@ -21,11 +43,27 @@ pub fn submit(edit state: State, report: Report, totals: ControlTotals) -> Size 
   }
 
   state.reports.put(header.id, Latest { revision: header.revision })
-  for item in changed { set_figure(edit state, item, report.figure(item)) }
+  for done, item in changed {
+    invariant every other: Item {
+      state.reported(other)
+        == if changed[..done].has(other) {
+          report.figure(other)
+        } else {
+          (old state).reported(other)
+        }
+    }
+
+    set_figure(edit state, item, report.figure(item))
+  }
+
   changed.size
 }
 
 fn changed_items(state: State, report: Report) -> List<Item> {
+  claim every item: Item {
+    result.has(item) == (item.0 == report.header.id and state.reported(item) != report.figure(item))
+  }
+
   stored = state.figures.all().under(report.header.id).keys()
   added = report.figures.keys().filter(item => not state.figures.has(item))
   (stored + added).filter(item => state.reported(item) != report.figure(item))
@@ -34,6 +72,10 @@ fn changed_items(state: State, report: Report) -> List<Item> {
 // Takes an item's old figure out of its position, and puts the new one in the position of the track
 // that its name stands for now.
 pub fn set_figure(edit state: State, item: Item, amount: Amount) {
+  claim every other: Item {
+    state.reported(other) == if other == item { amount } else { (old state).reported(other) }
+  }
+
   if state.figures.get(item) is some(earlier) {
     state.figures.remove(item)
     adjust(edit state, earlier.position, earlier.amount.negated())
