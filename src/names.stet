@@ -34,5 +34,8 @@ fn is_month(text: Str) -> Bool {
 }
 
 fn is_phrase(text: Str) -> Bool {
-  1 <= text.size <= 200 and text.trim() == text and text.chars.all(c => not c.is_unsafe_to_print())
+  1 <= text.size <= 200 and text.trim() == text and text.chars.all(c => not is_control(c))
 }
+
+// A client might take one of these for the end of a line.
+fn is_control(c: Char) -> Bool { Int(c) is 0..=0x1f | 0x7f..=0x9f | 0x2028 | 0x2029 }

@@ -2,6 +2,7 @@ expect parse_report_line("US 10 -4 Café  del Mar (Live)")
   == reports.Line { territory: "US", plays: 10, cents: -4, track: "Café  del Mar (Live)" }
 
 expect parse_report_line("US 10000000000 -10000000000 {"x".repeat(200)}") is not none
+expect parse_report_line("IL 1 1 שיר\u{200f} (Live)") is not none
 
 test "a malformed report line is refused" {
   line: Text = each(
@@ -12,6 +13,7 @@ test "a malformed report line is refused" {
     "US 1 1 A ",
     "US 1 1 A\tB",
     "US 1 1 {"x".repeat(201)}",
+    "US 1 1 A\u{2028}B",
     "us 1 1 A",
     "USA 1 1 A",
     "US -1 1 A",
