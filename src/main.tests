@@ -81,6 +81,16 @@ test "clients that collect at once get the same batch" {
   })
 }
 
+test "a second client isn't given a batch that's still on its way to the disk" {
+  with_server(() => {
+    send_first_report()
+    set_disk_fault(:slow(5s))
+    for client in ["first", "second"] { expect write_bytes(client, "COLLECT\n", 1s).bytes() == "" }
+    expect send("reader", "BATCH 1") == "ERR no_such_batch"
+    expect write_bytes("second", "", 20s).bytes() == "{first_batch}\n"
+  })
+}
+
 test "a wrong acknowledgment is refused, and leaves the batch open" {
   with_server(() => {
     send_first_report()
