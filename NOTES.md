@@ -17,3 +17,14 @@ SPEC.md is silent on these. Each says what the program does until the owner deci
 5. A line for an unrecognized track stays out of every batch until someone supplies a match.
 6. An adjustment is always to what the accountants have accepted, and never to a line that they rejected or may yet reject.
 7. Whatever the server has confirmed survives a crash.
+
+## Other rules
+- A report's lines for the same name and territory are added together. Their order doesn't matter, and a line that's left out counts as zero.
+- A line's cents may be negative, as for a refund, but its plays may not.
+- Names are compared exactly as they're spelled. A name is recognized if it's an id in the catalog, or has a match for that service. A match wins if it's both.
+- When a name is matched to another track, what was accepted under the old one is reversed, in a line of its own that the accountants can reject like any other.
+- Unsent differences are netted, so several revisions make one adjustment, or none if they cancel out.
+- Batches are numbered from 1 with no gaps. They take the oldest month's lines first, and then go by service, track and territory.
+- The lines of a batch that hasn't been acknowledged count as pending.
+- A rejection holds just the amount that was rejected. If corrections bring that amount back before another is sealed, it's held again.
+- A connection is closed after a minute of silence, or if a request takes five minutes to arrive. A request that's cut off changes nothing.

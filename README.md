@@ -1,5 +1,106 @@
 # Royalty report batch feed
-A TCP server that turns streaming services' play reports into sealed batches for an accounting client.
+A TCP server for a music distributor. It takes streaming services' monthly play reports, compares each with its earlier revision, and hands the differences to an accounting client in sealed batches with control totals. Lines for unrecognized tracks, and lines that the accountants reject, are held aside.
 
     stet build
     tmp/main --port 7000 --data data
+
+It listens on 127.0.0.1 only, and has no sign-in. NOTES.md lists what was decided where SPEC.md is silent.
+
+## A session
+Connect with any line client, such as `nc 127.0.0.1 7000`. The replies are indented here.
+
+    TRACK USABC2600001
+        OK 0
+    REPORT 2026-11 tide 1
+    US 1000 400 USABC2600001
+    DE 50 20 Night Drive (Live)
+    END 2 1050 420
+        OK 2
+    COLLECT
+        BATCH 1
+        1 2026-11 tide US 1000 400 USABC2600001
+        END 1 1000 400
+    ACK 1
+    END 1 1000 401
+        ERR wrong_totals
+    ACK 1
+    END 1 1000 400
+        OK 1 1000 400
+
+The service corrects its report, and someone matches the track that wasn't recognized:
+
+    REPORT 2026-11 tide 2
+    US 900 360 USABC2600001
+    DE 50 20 Night Drive (Live)
+    END 2 950 380
+        OK 1
+    HELD
+        UNMATCHED 2026-11 tide DE 50 20 Night Drive (Live)
+        END 1
+    MATCH tide USABC2600001 Night Drive (Live)
+        OK 1
+    COLLECT
+        BATCH 2
+        1 2026-11 tide DE 50 20 USABC2600001
+        2 2026-11 tide US -100 -40 USABC2600001
+        END 2 -50 -20
+    ACK 2
+    REJECT 1 no contract for Germany
+    END 2 -50 -20
+        OK 1 -100 -40
+    TOTALS
+        OK reported 950 380 accepted 900 360 pending 0 0 held 50 20
+
+## The protocol
+Lines are UTF-8, and end with LF or CR LF. Fields are separated by one space. A `name` or a `reason` may have spaces, and takes the rest of its line.
+
+| Request | Reply | What it does |
+|-|-|-|
+| `TRACK id` | `OK n` | Adds a track to the catalog. The n lines that were held under that id become pending. |
+| `MATCH service id name` | `OK n` | Says which track a service means by a name, in its past and future reports, and moves n figures to it. Match the name again to mend a mistake. |
+| `REPORT month service revision`, then `territory plays cents name` for each line, then `END lines plays cents` | `OK n` | Replaces the service's whole report for the month. n figures differed. |
+| `COLLECT` | A batch, or `EMPTY` | Gives the batch that's waiting to be acknowledged, or else seals a new one. |
+| `BATCH number` | A batch | Reads any sealed batch again. |
+| `ACK number`, then `REJECT line reason` for each rejected line, then `END lines plays cents` | `OK lines plays cents` | Acknowledges a batch. END has the totals of the whole batch, and the reply has those of the accepted lines. |
+| `HELD [month service territory name]` | Held lines, then `END n` | Lists up to 1,000 held lines. For the next page, name the last one. |
+| `RELEASE month service territory id` | `OK` | Makes a rejected line pending again. |
+| `TOTALS [month service]` | `OK reported … accepted … pending … held …` | Gives plays and cents for one report, or for all of them. |
+
+A batch is `BATCH number`, then `line month service territory plays cents id` for each adjustment, then `END lines plays cents`. A held line is `UNMATCHED month service territory plays cents name` or `REJECTED month service territory plays cents id reason`.
+
+A month is written `2026-11`, and a territory is two capital letters. A service is up to 32 lower-case letters, digits and hyphens, and an id is up to 64 printable ASCII characters with no space. A name or a reason is up to 200 bytes, with no control characters and no space at either end. A revision is any positive number that's higher than the last. A report has up to 100,000 lines, and no line may have over 10,000,000,000 plays or cents. A batch has up to 1,000 lines.
+
+| `ERR …` | Why |
+|-|-|
+| `wrong_totals` | The END line doesn't match the report or the batch. |
+| `stale` | The server has a later revision of the report. |
+| `conflict` | The server has this revision, with other figures. |
+| `acknowledged` | The batch was already acknowledged, with other rejections. |
+| `no_such_batch`, `no_such_line`, `no_such_track`, `not_rejected` | The request names something that isn't there. |
+| `malformed n` | Line n of the request can't be read, or is over a limit. The connection closes. |
+| `busy` | There's no room for the connection, or the report waited a minute behind eight others. The connection closes. |
+| `not_saved`, `maybe_saved` | The disk failed, or it or the memory is full. |
+
+A refused request changes nothing. After `maybe_saved` or a lost reply, send the request again. A batch can be collected more than once, so the accounting client has to book each batch number only once.
+
+## What's proved
+These are about the stored books. They assume that the store keeps rows as it says, and leave out a request that panics, which saves nothing.
+- No command changes or removes a sealed batch or an acknowledgment. A batch's control totals are those of its lines.
+- When a report is taken, the stored figures become exactly that report's, and other reports' are left alone. It's taken exactly when its totals match and it's a later revision or an identical copy of the latest.
+- A report with the same figures as the latest queues nothing.
+- After every command, what's accepted, what's sealed and what's still unsent add up to the stored figures, in plays and cents, for each month, service, track and territory. Which track a figure counts toward, and whether an unsent line is pending or held, are only tested.
+- Each line of a new batch is exactly what's reported less what has been accepted. That every pending line reaches a batch, and that only one batch is out at a time, are only tested.
+- A batch's first acknowledgment is taken exactly when its count and totals match and its rejected lines exist. It accepts just the other lines. A refused or repeated one changes nothing.
+
+That a batch has only tracks from the catalog is checked on every change, before it's saved.
+
+The rest is only tested: reading requests and writing replies, matching, holding and releasing lines, TOTALS, clients that act at once, and that what was confirmed survives a crash, a power loss or a full disk. src/model.tests compares random histories with a slow model, and test/run.stet takes the largest reports through the built server.
+
+## Size
+The books are kept in memory as well as on disk, and nothing expires. Half a million lines take about 250 MB. A report is saved as one change, which other changes wait for. A full one takes one to three seconds, or about ten if it renames every line with the longest names.
+
+## The code
+- **main.stet** opens the store and listens. **talk.stet** handles a connection, with **protocol.stet** and **replies.stet** for the text.
+- **intake.stet**, **catalog.stet**, **accounting.stet**, **held.stet** and **totals.stet** carry out the commands.
+- **state.stet** has the stored tables, and the rules that every change has to follow.
+- **reports.stet**, **positions.stet** and **batches.stet** have the main types. Start with positions.stet, which follows one figure from its report to the accountants.
