@@ -22,6 +22,8 @@ pub fn submit(edit state: State, report: Report, totals: ControlTotals) -> Size 
     }
   }
 
+  claim if succeeds { state.reports.row(id)?.revision == report.header.revision }
+
   // Resending an identical report adds nothing, whatever its revision.
   claim if is_identical { identical(state.positions, old state.positions) }
 
