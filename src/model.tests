@@ -2,16 +2,16 @@
 // no queue. It has just the latest reports and what the accountants have booked, and subtracts.
 import sim
 import ./accounting
-import ./amounts { Amount, ControlTotals }
+import ./amounts { Amount, ControlTotals, nothing }
 import ./batches { Acknowledgment }
 import ./catalog
-import ./held
+import ./held { HeldLine }
 import ./helpers { is_allowed }
 import ./intake
-import ./names { Item, ReportId, Service, Territory, TrackId, TrackName }
+import ./names { Item, Reason, ReportId, Service, Territory, TrackId, TrackName }
 import ./reports { Header, Line, Report }
 import ./state { State }
-import ./totals { Sum }
+import ./totals { Sum, Totals }
 
 // The world is small, so that steps often meet the same line.
 const report_ids = [
@@ -23,7 +23,9 @@ const report_ids = [
 const track_ids: List<TrackId> = ["A", "B"]
 const track_names: List<TrackName> = ["A", "B", "Song"]
 const territories: List<Territory> = ["DE", "US"]
+const reasons: List<Reason> = ["disputed", "no contract"]
 const batch_size = 3
+const page_size = 2
 
 type Entry = (Item, Amount)
 
@@ -34,7 +36,7 @@ type Model {
   batches: List<List<Entry>> = [],
   open: List<Entry> = [],
   booked: List<Entry> = [],
-  rejected: Map<Item, Amount> = Map(),
+  rejected: Map<Item, (Amount, Reason)> = Map(),
 }
 
 fn every_item() -> List<Item> {
@@ -81,8 +83,24 @@ fn Model.unsent(self) -> List<Entry> {
   })
 }
 
-fn Model.is_held(self, entry: Entry) -> Bool {
-  not @catalog.has(entry.0.1) or @rejected.get(entry.0) == entry.1
+// Why an unsent entry is held, or none if it's pending.
+fn Model.cause(self, entry: Entry) -> held.Cause? {
+  (item, amount) = entry
+  if not @catalog.has(item.1) { return :unmatched }
+  (rejected, reason) = try @rejected.get(item)
+  if rejected == amount { :rejected(reason) } else { none }
+}
+
+fn Model.is_held(self, entry: Entry) -> Bool { @cause(entry) is not none }
+
+// How many figures the service's latest reports have under this name.
+fn Model.figure_count(self, service: Service, name: TrackName) -> Int {
+  every_item().count(item => {
+    (_, lines) = @latest.get(item.0) else return false
+    item.0.service == service
+      and item.1 == name
+      and total_for(as_written(item.0, lines), item) != nothing
+  })
 }
 
 // ## Steps
@@ -120,7 +138,8 @@ fn send_report(edit state: State, edit model: Model) {
 
 fn add_track(edit state: State, edit model: Model) {
   id = sim.one_of(track_ids)
-  _ = catalog.add_track(edit state, id)
+  freed = model.unsent().count(entry => entry.0.1 == id and model.cause(entry) == :unmatched)
+  expect catalog.add_track(edit state, id) == freed
   model.catalog.add(id)
 }
 
@@ -128,7 +147,9 @@ fn match_name(edit state: State, edit model: Model) {
   service = sim.one_of(report_ids).service
   (name, track) = (sim.one_of(track_names), sim.one_of(track_ids))
   if model.catalog.has(track) {
-    _ = catalog.match_name(edit state, service, name, track)
+    is_new = (model.matches.get((service, name)) else name) != track
+    moved = if is_new { model.figure_count(service, name) } else { 0 }
+    expect catalog.match_name(edit state, service, name, track) == moved
     model.matches[(service, name)] = track
   } else {
     expect catalog.match_name(edit state, service, name, track) fails :no_such_track
@@ -153,8 +174,9 @@ fn acknowledge(edit state: State, edit model: Model, may_reject: Bool = true) {
   var answer = Acknowledgment { totals, rejections: Map() }, accepted = List<Entry>()
   for index, (item, amount) in model.open {
     if may_reject and Sim.below(3) == 0 {
-      answer.rejections[index + 1] = "disputed"
-      model.rejected[item] = amount
+      reason = sim.one_of(reasons)
+      answer.rejections[index + 1] = reason
+      model.rejected[item] = (amount, reason)
     } else {
       accepted.push((item, amount))
     }
@@ -169,9 +191,12 @@ fn acknowledge(edit state: State, edit model: Model, may_reject: Bool = true) {
   model.open = []
 }
 
-fn release_all(edit state: State, edit model: Model) {
-  for (item, amount) in model.unsent() {
-    if model.rejected.get(item) == amount {
+// Tries to release each item that `is_chosen` picks, whether or not it's held.
+fn release(edit state: State, edit model: Model, is_chosen: fn() -> Bool) {
+  unsent = model.unsent()
+  for item in every_item() {
+    if not is_chosen() { continue }
+    if unsent.any(entry => entry.0 == item and model.cause(entry) is some(:rejected(_))) {
       held.release(edit state, item)
       _ = model.rejected.swap_remove(item)
     } else {
@@ -182,8 +207,20 @@ fn release_all(edit state: State, edit model: Model) {
 
 // ## Comparing
 
-fn sum_of(entries: [Entry]) -> Sum {
-  Sum { plays: total(entries).plays, cents: total(entries).cents }
+fn sum_of(entries: [Entry], only: ReportId?) -> Sum {
+  amount = total(entries.filter(entry => only is none or only == entry.0.0))
+  Sum { plays: amount.plays, cents: amount.cents }
+}
+
+// Reads the held lines as a client would, by naming the last one of each page.
+fn all_pages(state: State) -> List<HeldLine> {
+  var lines = List<HeldLine>()
+  loop {
+    page = held.page(state, lines.last()?.item, page_size)
+    expect page.size <= page_size
+    lines.extend(page)
+    if page.size < page_size { return lines }
+  }
 }
 
 fn expect_agreement(state: State, model: Model) {
@@ -192,14 +229,24 @@ fn expect_agreement(state: State, model: Model) {
   expect sealed == model.batches
 
   unsent = model.unsent()
-  waiting = unsent.filter(entry => model.is_held(entry))
-  expect held.page(state, none).map(line => (line.item, line.amount)) == waiting
+  held_lines = unsent.filter_map(entry => {
+    HeldLine { item: entry.0, amount: entry.1, cause: try model.cause(entry) }
+  })
 
-  expect totals.add_up(state, none) == totals.Totals {
-    reported: sum_of(model.reported()),
-    accepted: sum_of(model.booked),
-    pending: sum_of(model.open + unsent.filter(entry => not model.is_held(entry))),
-    held: sum_of(waiting),
+  expect held.page(state, none) == held_lines
+  expect all_pages(state) == held_lines
+
+  reported = model.reported()
+  pending = model.open + unsent.filter(entry => not model.is_held(entry))
+  waiting = unsent.filter(entry => model.is_held(entry))
+  scopes: List<ReportId?> = [none, sim.one_of(report_ids)]
+  for only in scopes {
+    expect totals.add_up(state, only) == Totals {
+      reported: sum_of(reported, only),
+      accepted: sum_of(model.booked, only),
+      pending: sum_of(pending, only),
+      held: sum_of(waiting, only),
+    }
   }
 }
 
@@ -214,7 +261,7 @@ test "the server agrees with the model, and in the end the accountants have the 
         7..=8 => acknowledge(edit state, edit model)
         9 => add_track(edit state, edit model)
         10 => match_name(edit state, edit model)
-        else => release_all(edit state, edit model)
+        else => release(edit state, edit model, () => Sim.below(4) > 0)
       }
 
       expect is_allowed(before, state)
@@ -222,7 +269,7 @@ test "the server agrees with the model, and in the end the accountants have the 
     }
 
     acknowledge(edit state, edit model)
-    release_all(edit state, edit model)
+    release(edit state, edit model, () => true)
     for _ in 0..every_item().size.ceil_div(batch_size) {
       collect(edit state, edit model)
       acknowledge(edit state, edit model, may_reject: false)
