@@ -1,7 +1,8 @@
 // These tests run the real main on a simulated network, disk and clock.
 import tasks
 import server/scenarios {
-  checkpoint, close, power_loss, start, send_sigterm, set_disk_fault, stored_rows, write_bytes,
+  checkpoint, close, power_loss, start, send_sigterm, set_disk_fault, stored_rows, wait,
+  write_bytes,
 }
 
 with scenarios
@@ -170,6 +171,8 @@ test "a rejected line is listed with its reason until it's released" {
   })
 }
 
+const empty_books: Str = "OK reported 0 0 accepted 0 0 pending 0 0 held 0 0"
+
 test "the totals follow each line from pending to accepted or held" {
   with_server(() => {
     send_first_report()
@@ -183,8 +186,51 @@ test "the totals follow each line from pending to accepted or held" {
     expect send("auditor", "TOTALS") == "OK reported 118 -33 accepted 10 4 pending 100 -40 held 8 3"
     expect send("auditor", "TOTALS 2026-11 tide")
       == "OK reported 18 7 accepted 10 4 pending 0 0 held 8 3"
-    expect send("auditor", "TOTALS 2026-11 wave")
-      == "OK reported 0 0 accepted 0 0 pending 0 0 held 0 0"
+    expect send("auditor", "TOTALS 2026-11 wave") == empty_books
+  })
+}
+
+test "a request whose last line is cut off changes nothing" {
+  with_server(() => {
+    for request in ["TRACK A", "REPORT 2026-11 tide 1\nUS 1 1 A\nEND 1 1 1"] {
+      expect write_bytes("cut-off", request, 1s).bytes() == ""
+      close("cut-off")
+    }
+
+    expect send("auditor", "TOTALS") == empty_books
+    expect stored_rows("catalog").is_empty()
+  })
+}
+
+test "a connection is closed after a minute of silence, between requests or inside one" {
+  with_server(() => {
+    request: Str = each("TOTALS\n", "REPORT 2026-11 tide 1\nUS 1 1 A\n")
+    _ = write_bytes("silent", request, 100ms)
+    expect not write_bytes("silent", "", 59s).is_closed()
+
+    last = write_bytes("silent", "", 2s)
+    expect last.is_closed() and last.bytes() == ""
+    expect send("auditor", "TOTALS") == empty_books
+  })
+}
+
+// Sends the first six lines of a report, which takes just under five minutes.
+fn trickle_report(connection: Str, revision: Int) {
+  expect not write_bytes(connection, "REPORT 2026-11 tide {revision}\n", 45s).is_closed()
+  for _ in 0..5 {
+    expect not write_bytes(connection, "US 1 1 A\n", 50s).is_closed()
+  }
+}
+
+test "each request has five minutes to arrive, though its client is never silent for long" {
+  with_server(() => {
+    trickle_report("service", 1)
+    expect send("service", "END 5 5 5") == "OK 1"
+
+    trickle_report("service", 2)
+    last = write_bytes("service", "US 1 1 A\n", 10s)
+    expect last.is_closed() and last.bytes() == ""
+    expect send("auditor", "TOTALS") == "OK reported 5 5 accepted 0 0 pending 0 0 held 5 5"
   })
 }
 
@@ -198,6 +244,27 @@ test "a report waits while eight others are arriving, and other commands don't" 
     expect send("accountant", "COLLECT") == "EMPTY"
     close("slow-0")
     expect write_bytes("service", "", 1s).bytes() == "OK 1\n"
+  })
+}
+
+test "a report that has waited a minute is refused as busy, and can be sent again" {
+  with_server(() => {
+    report = "REPORT 2026-11 tide 1\nUS 1 1 A\nEND 1 1 1"
+    for i in 0..8 {
+      _ = write_bytes("slow-{i}", "REPORT 2026-11 slow-{i} 1\n", 1ms)
+    }
+
+    expect write_bytes("service", "{report}\n", 30s).bytes() == ""
+
+    // The others keep their places by sending a line.
+    for i in 0..8 { _ = write_bytes("slow-{i}", "US 1 1 A\n", 1ms) }
+    expect write_bytes("service", "", 28s).bytes() == ""
+    refusal = write_bytes("service", "", 3s)
+    expect refusal.bytes() == "ERR busy\n" and refusal.is_closed()
+    expect send("auditor", "TOTALS") == empty_books
+
+    expect send("slow-0", "END 1 1 1") == "OK 1"
+    expect send("retry", report) == "OK 1"
   })
 }
 

@@ -1,5 +1,6 @@
-// Takes the largest reports through the built server, on real sockets and a real disk. It starts in
-// an empty folder, with the program's path in PROGRAM and a free port in PORT.
+// Takes the most clients and the largest reports through the built server, on real sockets and a
+// real disk. It starts in an empty folder, with the program's path in PROGRAM and a free port in
+// PORT.
 import exec
 import net
 import settings
@@ -87,12 +88,31 @@ fn check_totals(port: net.Port) {
   )
 }
 
-fn with_server<E>(work: fn(net.Port) fails E) {
+// A connection counts as 1 MB, and connections may have half of the memory, which is 64 MB here.
+fn turn_away_a_client(port: net.Port) {
+  var clients = List<Client>()
+  for _ in 0..32 {
+    var client = Client(port)
+    client.check("COLLECT", "EMPTY")
+    clients.push(client)
+  }
+
+  var extra = Client(port)
+  extra.check("COLLECT", "ERR busy")
+  if extra.socket.next_line(edit extra.lines) { panic("the connection is still open") }
+  for edit client in clients { client.check("COLLECT", "EMPTY") }
+}
+
+fn with_server<E>(take variables: List<exec.EnvVar> = [], work: fn(net.Port) fails E) {
   program = Env.get("PROGRAM") else panic("PROGRAM isn't set")
   port = settings.port("PORT") else panic("PORT isn't set")
   command = exec.any_program(program, ["--port", "{port}"])
-  :started(server) = exec.start(command, exec.Start { output: :pipe, error: :inherit })
-    else panic("the server didn't start")
+  :started(server) = exec.start(command, exec.Start {
+    output: :pipe,
+    error: :inherit,
+    settings: variables,
+  }) else panic("the server didn't start")
+
   if Exec.stream(server, :output)?.next() is none { panic("the server didn't start") }
 
   work(port)
@@ -100,6 +120,8 @@ fn with_server<E>(work: fn(net.Port) fails E) {
 }
 
 fn main() {
+  with_server([exec.EnvVar { name: "STET_MEMORY", value: "64M" }], port => turn_away_a_client(port))
+
   with_server(port => {
     settle_a_full_report(port)
     replace_a_full_report(port)
