@@ -334,6 +334,61 @@ test "whatever fails, a confirmed acknowledgment is kept, and no line is accepte
   })
 }
 
+test "whatever fails, a track, a match or a release is kept whole if it was confirmed" {
+  with_server(() => {
+    send_first_report()
+    expect send("service", "REPORT 2026-12 tide 1\nUS 2 2 C\nDE 1 1 C\nUS 4 4 Song B\nEND 3 7 7")
+      == "OK 3"
+    expect send("accountant", "COLLECT") == first_batch
+    expect send("accountant", "ACK 1\nREJECT 1 why\nEND 2 15 6") == "OK 1 10 4"
+
+    // Each has the reply that it gets the first time, and the one that it gets after that.
+    (request, first, again, freed): (Str, Str, Str, Str) = each(
+      ("TRACK C", "OK 2", "OK 0", "pending 3 3 held 12 7"),
+      ("MATCH tide A Song B", "OK 2", "OK 0", "pending 7 5 held 8 5"),
+      ("RELEASE 2026-11 tide DE A", "OK", "ERR not_rejected", "pending 5 2 held 10 8"),
+    )
+    reply = simulate(() => send("editor", request))
+    expect reply is "" | "ERR not_saved" | "ERR maybe_saved" or reply == first
+
+    retry = send("retry", request)
+    expect retry == again or (retry == first and reply != first)
+    if reply == "ERR not_saved" { expect retry == first }
+
+    power_loss()
+    start([])
+    expect send("auditor", "TOTALS") == "OK reported 25 14 accepted 10 4 {freed}"
+  })
+}
+
+// The store doesn't save its indexes, which are how each of these commands finds its lines.
+test "after a restart, held lines keep their causes, and can still be freed" {
+  with_server(() => {
+    send_first_report()
+    expect send("service", "REPORT 2026-12 tide 1\nUS 2 2 C\nEND 1 2 2") == "OK 1"
+    expect send("accountant", "COLLECT") == first_batch
+    expect send("accountant", "ACK 1\nREJECT 1 no contract\nEND 2 15 6") == "OK 1 10 4"
+
+    power_loss()
+    start([])
+    expect send("later", "HELD").lines() == [
+      "REJECTED 2026-11 tide DE 5 2 A no contract",
+      "UNMATCHED 2026-11 tide US 3 1 Song B",
+      "UNMATCHED 2026-12 tide US 2 2 C",
+      "END 3",
+    ]
+    expect send("later", "TRACK C\nMATCH tide A Song B\nRELEASE 2026-11 tide DE A")
+      == "OK 1\nOK 1\nOK"
+    expect send("later", "COLLECT").lines() == [
+      "BATCH 2",
+      "1 2026-11 tide DE 5 2 A",
+      "2 2026-11 tide US 3 1 A",
+      "3 2026-12 tide US 2 2 C",
+      "END 3 10 5",
+    ]
+  })
+}
+
 test "revisions, a match and an acknowledgment that arrive at once leave the latest report" {
   with_server(() => {
     send_first_report()
