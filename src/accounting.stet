@@ -1,6 +1,6 @@
 // Hands batches to the accounting client, and records its answers.
 import ./amounts { Amount, ControlTotals, nothing }
-import ./batches { Acknowledgment, Batch, BatchId, Line, LineNumber }
+import ./batches { Acknowledgment, Batch, BatchId, Line }
 import ./names { Item }
 import ./refusals { Refusal }
 import ./state { State }
@@ -50,7 +50,13 @@ spec fn is_sealed_from(line: Line, before: State) -> Bool {
 pub fn acknowledge(edit state: State, id: BatchId, acknowledgment: Acknowledgment) -> ControlTotals
     fails Refusal {
   claim if fails { identical(state, old state) }
-  claim if succeeds { state.acknowledgments.has(id) }
+
+  // The reply has the count and the totals of the lines that the stored acknowledgment accepts.
+  claim if succeeds {
+    state.acknowledgments.row(id) == acknowledgment
+      and state.batches.row(id) is some(sealed)
+      and acknowledgment.comes_to(sealed.lines, result)
+  }
 
   // No line is accepted twice.
   claim if (old state).acknowledgments.has(id) { identical(state, old state) }
@@ -114,9 +120,7 @@ spec fn has_accepted(
 }
 
 spec fn taken(lines: [Line], index: Int, item: Item, acknowledgment: Acknowledgment) -> Amount {
-  line = lines.get(index) else return nothing
-  is_rejected = LineNumber.of(index + 1) is some(number) and acknowledgment.rejections.has(number)
-  if line.item == item and not is_rejected { line.amount } else { nothing }
+  if lines.get(index)?.item == item { acknowledgment.taken(lines, index) } else { nothing }
 }
 
 spec fn accepted_for(state: State, item: Item) -> Amount {

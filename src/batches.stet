@@ -1,6 +1,6 @@
 // A sealed batch. Other modules can't write its fields, and none of its methods changes it.
 import server/store
-import ./amounts { Amount, ControlTotals }
+import ./amounts { Amount, ControlTotals, nothing }
 import ./names { Item, Reason }
 import ./refusals { Refusal }
 
@@ -45,6 +45,24 @@ pub spec fn Acknowledgment.fits(self, batch: Batch) -> Bool {
     and every number, _ in @rejections { number <= batch.lines.size }
 }
 
+// Lines are numbered from 1, and indexed from 0.
+pub spec fn Acknowledgment.accepts(self, index: Int) -> Bool {
+  not (LineNumber.of(index + 1) is some(number) and @rejections.has(number))
+}
+
+// Whether these are the count and the totals of the lines that it accepts.
+pub spec fn Acknowledgment.comes_to(self, lines: [Line], totals: ControlTotals) -> Bool {
+  indexes = range_list(0, lines.size)
+  totals.lines == indexes.count(i => @accepts(i))
+    and totals.amount.plays == indexes.sum(i => @taken(lines, i).plays)
+    and totals.amount.cents == indexes.sum(i => @taken(lines, i).cents)
+}
+
+// What the accountants take from one line.
+pub spec fn Acknowledgment.taken(self, lines: [Line], index: Int) -> Amount {
+  if lines.get(index) is some(line) and @accepts(index) { line.amount } else { nothing }
+}
+
 pub fn Batch.check(self, acknowledgment: Acknowledgment) fails Refusal {
   claim succeeds == acknowledgment.fits(self)
 
@@ -55,8 +73,16 @@ pub fn Batch.check(self, acknowledgment: Acknowledgment) fails Refusal {
 }
 
 pub fn Batch.accepted_totals(self, acknowledgment: Acknowledgment) -> ControlTotals {
+  claim acknowledgment.comes_to(@lines, result)
+
   var accepted = List<Line>()
   for index, line in @lines {
+    invariant accepted.size == range_list(0, index).count(i => acknowledgment.accepts(i))
+    invariant accepted.sum(it => it.amount.plays)
+      == range_list(0, index).sum(i => acknowledgment.taken(@lines, i).plays)
+    invariant accepted.sum(it => it.amount.cents)
+      == range_list(0, index).sum(i => acknowledgment.taken(@lines, i).cents)
+
     if acknowledgment.rejection(index) is none { accepted.push(line) }
   }
 

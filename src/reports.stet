@@ -23,13 +23,29 @@ pub type Report {
   claim @totals.amount.cents == @figures.values().sum(figure => figure.cents)
   claim every item, _ in @figures { item.0 == @header.id }
 
-pub fn Report.new(header: Header) -> Report { Report { header } }
+pub fn Report.new(header: Header) -> Report {
+  claim result.header == header and result.figures.is_empty() and result.totals.lines == 0
+
+  Report { header }
+}
 
 pub fn Report.is_full(self) -> Bool { @totals.lines >= max_lines }
 
 // Lines for the same track and territory are added together.
 pub fn Report.add(edit self, line: Line) {
   require not @is_full()
+  claim @header == old @header and @totals.lines == old @totals.lines + 1
+
+  // The line lands on its own name and territory, and on no other.
+  claim every id: ReportId, name: TrackName, territory: Territory {
+    earlier = (old @figures).get((id, name, territory)) else nothing
+    later = @figure((id, name, territory))
+    if id == @header.id and name == line.track and territory == line.territory {
+      later.plays == earlier.plays + line.plays and later.cents == earlier.cents + line.cents
+    } else {
+      later == earlier
+    }
+  }
 
   item: Item = (@header.id, line.track, line.territory)
 
