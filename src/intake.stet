@@ -1,5 +1,6 @@
 // Compares each report with the revision before it, and queues the differences.
 import ./amounts { Amount, ControlTotals, nothing }
+import ./invariants { catalog_decides, is_balanced, is_filed }
 import ./names { Item }
 import ./positions { Position }
 import ./refusals { Refusal }
@@ -77,6 +78,10 @@ pub fn set_figure(edit state: State, item: Item, amount: Amount) {
   claim every other: Item {
     state.reported(other) == if other == item { amount } else { (old state).reported(other) }
   }
+
+  claim state.figures.differs_only_at(old state.figures, item) and is_filed(state, item)
+  claim if catalog_decides(old state) { catalog_decides(state) }
+  claim if is_balanced(old state) { is_balanced(state) }
 
   if state.figures.get(item) is some(earlier) {
     state.figures.remove(item)

@@ -3,6 +3,7 @@ import server/saved_state
 import server/store
 import ./amounts { Amount, nothing }
 import ./batches { Acknowledgment, Batch, BatchId }
+import ./invariants
 import ./names { Item, ReportId, Service, TrackId, TrackName }
 import ./positions { Position }
 import ./refusals { Refusal }
@@ -91,6 +92,7 @@ pub State is saved_state.Stored {
     // the same rule is stated again for the prover.
     if not tx.skips_proof {
       proved require stays_balanced(before, after)
+      proved require if invariants.is_sound(before) { invariants.is_sound(after) }
     }
   }
 }
@@ -120,7 +122,7 @@ pub spec fn stays_balanced(before: State, after: State) -> Bool {
   }
 }
 
-fn Figure.share(self, key: Item) -> Amount {
+pub fn Figure.share(self, key: Item) -> Amount {
   if @position == key { @amount } else { nothing }
 }
 
