@@ -1,6 +1,9 @@
 // Hands batches to the accounting client, and records its answers.
-import ./amounts { Amount, ControlTotals, nothing }
+import ./amounts { ControlTotals, nothing }
 import ./batches { Acknowledgment, Batch, BatchId, Line }
+import ./invariants {
+  accepted_for, accepted_from, has_sealed_just, history_stays, is_sound, sealed_for,
+}
 import ./names { Item }
 import ./refusals { Refusal }
 import ./state { State }
@@ -11,6 +14,7 @@ import ./state { State }
 // Only one batch is out at a time. Otherwise a correction could be accepted in one batch while the
 // line that it corrects was rejected in another.
 pub fn collect(edit state: State, max_lines: Size = batches.max_lines) -> BatchId? {
+  claim if is_sound(old state) { is_sound(state) }
   claim if (old state).open_batch() is some(open) { result == open and identical(state, old state) }
 
   // Each new line takes the accountants from what they've accepted to exactly what's reported.
@@ -25,8 +29,20 @@ pub fn collect(edit state: State, max_lines: Size = batches.max_lines) -> BatchI
   if items.is_empty() { return none }
 
   var lines = List<Line>()
-  for item in items {
+  for done, item in items {
     invariant every line in lines { is_sealed_from(line, old state) }
+    invariant lines.size == done and every i in 0..done { lines[i].item == items[i] }
+    invariant every other: Item {
+      items[..done].has(other) or state.positions.row(other) == (old state).positions.row(other)
+    }
+
+    invariant if is_sound(old state) { has_sealed_just(state, lines) }
+    invariant every other: Item {
+      accepted_for(state, other) == accepted_for(old state, other)
+        and state.booked(other) == (old state).booked(other)
+    }
+
+    invariant if is_sound(old state) { invariants.catalog_decides(state) }
 
     var position = state.positions.get(item) else panic("the index has only stored positions")
     lines.push(Line { item, amount: position.seal() })
@@ -35,6 +51,17 @@ pub fn collect(edit state: State, max_lines: Size = batches.max_lines) -> BatchI
 
   id: BatchId = state.batches.size() + 1
   state.batches.insert(id, Batch(lines))
+  prove if is_sound(old state) { invariants.one_batch_is_out(state) }
+  prove if is_sound(old state) { invariants.sealed_is_in_open_batch(state) }
+  prove if is_sound(old state) { invariants.accepted_was_acknowledged(state) } by {
+    prove every item: Item {
+      invariants.accepted_through(state.batches, state.acknowledgments, id - 1, item)
+        == invariants.accepted_through(old state.batches, old state.acknowledgments, id - 1, item)
+    } by {
+      history_stays(old state, state, id - 1, item)
+    }
+  }
+
   id
 }
 
@@ -49,6 +76,7 @@ spec fn is_sealed_from(line: Line, before: State) -> Bool {
 // same acknowledgment again.
 pub fn acknowledge(edit state: State, id: BatchId, acknowledgment: Acknowledgment) -> ControlTotals
     fails Refusal {
+  claim if is_sound(old state) { is_sound(state) }
   claim if fails { identical(state, old state) }
 
   // The reply has the count and the totals of the lines that the stored acknowledgment accepts.
@@ -78,6 +106,16 @@ pub fn acknowledge(edit state: State, id: BatchId, acknowledgment: Acknowledgmen
   } else {
     state.acknowledgments.insert(id, acknowledgment)
     settle(edit state, batch, acknowledgment)
+    prove if is_sound(old state) { invariants.one_batch_is_out(state) }
+    prove if is_sound(old state) { invariants.sealed_is_in_open_batch(state) }
+    prove if is_sound(old state) { invariants.accepted_was_acknowledged(state) } by {
+      prove every item: Item {
+        invariants.accepted_through(state.batches, state.acknowledgments, id - 1, item)
+          == invariants.accepted_through(old state.batches, old state.acknowledgments, id - 1, item)
+      } by {
+        history_stays(old state, state, id - 1, item)
+      }
+    }
   }
 
   batch.accepted_totals(acknowledgment)
@@ -88,7 +126,24 @@ fn settle(edit state: State, batch: Batch, acknowledgment: Acknowledgment) {
     has_accepted(state, old state, item, batch.lines, batch.lines.size, acknowledgment)
   }
 
+  claim every item: Item { state.booked(item) == (old state).booked(item) }
+  claim if invariants.catalog_decides(old state) { invariants.catalog_decides(state) }
+  claim if has_sealed_just(old state, batch.lines) {
+    every item: Item { sealed_for(state, item) == nothing }
+  }
+
   for index, line in batch.lines {
+    invariant every item: Item { state.booked(item) == (old state).booked(item) }
+    invariant if invariants.catalog_decides(old state) { invariants.catalog_decides(state) }
+    invariant every item: Item {
+      sealed_for(state, item)
+        == if any i in 0..index { batch.lines[i].item == item } {
+          nothing
+        } else {
+          sealed_for(old state, item)
+        }
+    }
+
     invariant every item: Item {
       has_accepted(state, old state, item, batch.lines, index, acknowledgment)
     }
@@ -113,16 +168,6 @@ spec fn has_accepted(
   acknowledgment: Acknowledgment,
 ) -> Bool {
   (earlier, later) = (accepted_for(before, item), accepted_for(after, item))
-  later.plays - earlier.plays
-      == range_list(0, count).sum(i => taken(lines, i, item, acknowledgment).plays)
-    and later.cents - earlier.cents
-      == range_list(0, count).sum(i => taken(lines, i, item, acknowledgment).cents)
-}
-
-spec fn taken(lines: [Line], index: Int, item: Item, acknowledgment: Acknowledgment) -> Amount {
-  if lines.get(index)?.item == item { acknowledgment.taken(lines, index) } else { nothing }
-}
-
-spec fn accepted_for(state: State, item: Item) -> Amount {
-  state.positions.row(item)?.accepted else nothing
+  added = accepted_from(lines, count, acknowledgment, item)
+  later.plays - earlier.plays == added.plays and later.cents - earlier.cents == added.cents
 }

@@ -1,7 +1,8 @@
 // Decides which tracks are recognized, and lets their held lines into later batches.
 import ./intake
 import ./invariants {
-  catalog_decides, is_balanced, is_filed, is_known, is_sound, is_unmatched, position_for,
+  catalog_decides, is_balanced, is_filed, is_known, is_sound, is_unmatched, leaves_sent_alone,
+  position_for,
 }
 import ./names { Item, Service, TrackId, TrackName }
 import ./refusals { Refusal }
@@ -25,7 +26,7 @@ pub fn add_track(edit state: State, id: TrackId) -> Size {
     }
   }
 
-  claim identical(state.figures, old state.figures)
+  claim identical(state.figures, old state.figures) and leaves_sent_alone(old state, state)
 
   if state.catalog.has(id) { return 0 }
   state.catalog.insert(id, Track {})
@@ -62,7 +63,8 @@ pub fn match_name(edit state: State, service: Service, name: TrackName, track: T
   claim succeeds == is_known(old state, track)
   claim if fails { identical(state, old state) }
 
-  // No reported figure changes.
+  // No reported figure changes, and nothing that's sealed or accepted.
+  claim leaves_sent_alone(old state, state)
   claim every item: Item { state.reported(item) == (old state).reported(item) }
 
   // The name now stands for the track, in all of this service's reports and no others.
@@ -105,6 +107,7 @@ pub fn match_name(edit state: State, service: Service, name: TrackName, track: T
 
   for done, item in items {
     invariant every other: Item { state.reported(other) == (old state).reported(other) }
+    invariant leaves_sent_alone(old state, state)
     invariant if is_sound(old state) { catalog_decides(state) and is_balanced(state) }
     invariant if is_sound(old state) {
       every other: Item { is_filed(state, other) or items[done..].has(other) }

@@ -1,5 +1,6 @@
 // The lines that wait aside, because their track is unrecognized or the accountants rejected them.
 import ./amounts { Amount }
+import ./invariants { is_sound, leaves_sent_alone }
 import ./names { Item, Reason }
 import ./refusals { Refusal }
 import ./state { State }
@@ -27,6 +28,9 @@ pub fn page(state: State, after: Item?, size: Size = page_size) -> List<HeldLine
 
 // Offers a rejected line to the accountants again.
 pub fn release(edit state: State, item: Item) fails Refusal {
+  claim if is_sound(old state) { is_sound(state) }
+  claim leaves_sent_alone(old state, state)
+
   var position = state.positions.get(item) else fail Refusal.not_rejected
   if not position.release() { fail Refusal.not_rejected }
   state.positions.put(item, position)

@@ -1,6 +1,6 @@
 // Compares each report with the revision before it, and queues the differences.
 import ./amounts { Amount, ControlTotals, nothing }
-import ./invariants { catalog_decides, is_balanced, is_filed }
+import ./invariants { catalog_decides, is_balanced, is_filed, is_sound, leaves_sent_alone }
 import ./names { Item }
 import ./positions { Position }
 import ./refusals { Refusal }
@@ -14,6 +14,9 @@ pub fn submit(edit state: State, report: Report, totals: ControlTotals) -> Size 
   spec is_identical = every item: Item {
     if item.0 == id { (old state).reported(item) == report.figure(item) }
   }
+
+  claim if is_sound(old state) { is_sound(state) }
+  claim leaves_sent_alone(old state, state)
 
   // The stored figures become this report's, and those of other reports are left alone.
   claim if succeeds {
@@ -56,6 +59,11 @@ pub fn submit(edit state: State, report: Report, totals: ControlTotals) -> Size 
         }
     }
 
+    invariant leaves_sent_alone(old state, state)
+    invariant if is_sound(old state) {
+      invariants.figures_are_filed(state) and catalog_decides(state) and is_balanced(state)
+    }
+
     set_figure(edit state, item, report.figure(item))
   }
 
@@ -82,6 +90,7 @@ pub fn set_figure(edit state: State, item: Item, amount: Amount) {
   claim state.figures.differs_only_at(old state.figures, item) and is_filed(state, item)
   claim if catalog_decides(old state) { catalog_decides(state) }
   claim if is_balanced(old state) { is_balanced(state) }
+  claim leaves_sent_alone(old state, state)
 
   if state.figures.get(item) is some(earlier) {
     state.figures.remove(item)

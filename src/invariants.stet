@@ -1,5 +1,8 @@
 // What's true of the books at all times. Empty books start out this way, and state.stet has every
 // change prove that it keeps them so. None of this runs.
+import server/store
+import ./amounts { Amount, nothing }
+import ./batches { Acknowledgment, Batch, BatchId, Line }
 import ./names { Item, Service, TrackId, TrackName }
 import ./state { State }
 
@@ -8,6 +11,9 @@ pub spec fn is_sound(state: State) -> Bool {
     and matches_are_known(state)
     and catalog_decides(state)
     and is_balanced(state)
+    and one_batch_is_out(state)
+    and sealed_is_in_open_batch(state)
+    and accepted_was_acknowledged(state)
 }
 
 pub proof fn empty_books_are_sound() { claim is_sound(State {}) }
@@ -89,4 +95,116 @@ pub spec fn catalog_decides(state: State) -> Bool {
       position.is_recognized == is_known(state, item.1)
     }
   }
+}
+
+// ## Batches
+
+// Batches and their acknowledgments are numbered from 1 with no gaps, and only the last batch can
+// be without one.
+pub spec fn one_batch_is_out(state: State) -> Bool {
+  (sealed, answered) = (state.batches.size(), state.acknowledgments.size())
+  answered <= sealed <= answered + 1 and every id: BatchId {
+    (state.batches.row(id) is not none) == (id <= sealed)
+      and (state.acknowledgments.row(id) is not none) == (id <= answered)
+  }
+}
+
+pub spec fn sealed_for(state: State, item: Item) -> Amount {
+  state.positions.row(item)?.sealed else nothing
+}
+
+pub spec fn accepted_for(state: State, item: Item) -> Amount {
+  state.positions.row(item)?.accepted else nothing
+}
+
+// What the positions have as sealed is the batch that's waiting to be acknowledged, if there is
+// one.
+pub spec fn sealed_is_in_open_batch(state: State) -> Bool {
+  match state.batches.row(state.acknowledgments.size() + 1) {
+    some(open) => has_sealed_just(state, open.lines)
+    none => every item: Item { sealed_for(state, item) == nothing }
+  }
+}
+
+// Each of these lines is all that's sealed for an item of its own, and nothing else is sealed.
+pub spec fn has_sealed_just(state: State, lines: [Line]) -> Bool {
+  (every line in lines {
+    line.amount != nothing and sealed_for(state, line.item) == line.amount
+  })
+    and (every i in 0..lines.size {
+      every j in 0..i { lines[i].item != lines[j].item }
+    })
+    and every item: Item {
+      sealed_for(state, item) == nothing or any line in lines { line.item == item }
+    }
+}
+
+// What a position has as accepted is the sum of its lines in the acknowledged batches, apart from
+// those that were rejected.
+pub spec fn accepted_was_acknowledged(state: State) -> Bool {
+  count = state.acknowledgments.size()
+  every item: Item {
+    total = accepted_through(state.batches, state.acknowledgments, count, item)
+    accepted_for(state, item).plays == total.plays
+      and accepted_for(state, item).cents == total.cents
+  }
+}
+
+pub spec data Total { plays: Int, cents: Int }
+
+// What the accountants took for an item from the batches up to `last`.
+pub spec fn accepted_through(
+  batches: store.Table<BatchId, Batch>,
+  acknowledgments: store.Table<BatchId, Acknowledgment>,
+  last: Int,
+  item: Item,
+) -> Total {
+  id = BatchId.of(last) else return Total { plays: 0, cents: 0 }
+  earlier = accepted_through(batches, acknowledgments, last - 1, item)
+  batch = batches.row(id) else return earlier
+  acknowledgment = acknowledgments.row(id) else return earlier
+  added = accepted_from(batch.lines, batch.lines.size, acknowledgment, item)
+  Total { plays: earlier.plays + added.plays, cents: earlier.cents + added.cents }
+}
+
+// What the accountants take for an item from the first `count` lines of a batch.
+pub spec fn accepted_from(
+  lines: [Line],
+  count: Int,
+  acknowledgment: Acknowledgment,
+  item: Item,
+) -> Total {
+  Total {
+    plays: range_list(0, count).sum(i => taken(lines, i, item, acknowledgment).plays),
+    cents: range_list(0, count).sum(i => taken(lines, i, item, acknowledgment).cents),
+  }
+}
+
+spec fn taken(lines: [Line], index: Int, item: Item, acknowledgment: Acknowledgment) -> Amount {
+  if lines.get(index)?.item == item { acknowledgment.taken(lines, index) } else { nothing }
+}
+
+// A later batch or acknowledgment doesn't alter what was taken from the earlier ones.
+pub proof fn history_stays(before: State, after: State, last: Int, item: Item) {
+  require every id: BatchId {
+    if id <= last {
+      identical(after.batches.row(id), before.batches.row(id))
+        and identical(after.acknowledgments.row(id), before.acknowledgments.row(id))
+    }
+  }
+
+  claim accepted_through(after.batches, after.acknowledgments, last, item)
+    == accepted_through(before.batches, before.acknowledgments, last, item)
+
+  if last >= 1 { history_stays(before, after, last - 1, item) }
+}
+
+// Whether a change left alone all that has reached the accountants.
+pub spec fn leaves_sent_alone(before: State, after: State) -> Bool {
+  identical(after.batches, before.batches)
+    and identical(after.acknowledgments, before.acknowledgments)
+    and every item: Item {
+      sealed_for(after, item) == sealed_for(before, item)
+        and accepted_for(after, item) == accepted_for(before, item)
+    }
 }
