@@ -13,7 +13,7 @@ import ./state { State }
 //
 // Only one batch is out at a time. Otherwise a correction could be accepted in one batch while the
 // line that it corrects was rejected in another.
-pub fn collect(edit state: State, max_lines: Size = batches.max_lines) -> BatchId? {
+pub inline fn collect(edit state: State, max_lines: Size = batches.max_lines) -> BatchId? {
   claim if is_sound(old state) { is_sound(state) }
   claim if (old state).open_batch() is some(open) { result == open and identical(state, old state) }
 
@@ -45,6 +45,7 @@ pub fn collect(edit state: State, max_lines: Size = batches.max_lines) -> BatchI
     invariant if is_sound(old state) { invariants.catalog_decides(state) }
 
     var position = state.positions.get(item) else panic("the index has only stored positions")
+    prove if is_sound(old state) { position.sealed == nothing }
     lines.push(Line { item, amount: position.seal() })
     state.positions.put(item, position)
   }
@@ -74,8 +75,11 @@ spec fn is_sealed_from(line: Line, before: State) -> Bool {
 
 // Returns the totals of the lines that were accepted. A client that missed the reply can send the
 // same acknowledgment again.
-pub fn acknowledge(edit state: State, id: BatchId, acknowledgment: Acknowledgment) -> ControlTotals
-    fails Refusal {
+pub inline fn acknowledge(
+  edit state: State,
+  id: BatchId,
+  acknowledgment: Acknowledgment,
+) -> ControlTotals fails Refusal {
   claim if is_sound(old state) { is_sound(state) }
   claim if fails { identical(state, old state) }
 
@@ -121,7 +125,7 @@ pub fn acknowledge(edit state: State, id: BatchId, acknowledgment: Acknowledgmen
   batch.accepted_totals(acknowledgment)
 }
 
-fn settle(edit state: State, batch: Batch, acknowledgment: Acknowledgment) {
+inline fn settle(edit state: State, batch: Batch, acknowledgment: Acknowledgment) {
   claim every item: Item {
     has_accepted(state, old state, item, batch.lines, batch.lines.size, acknowledgment)
   }
@@ -148,6 +152,10 @@ fn settle(edit state: State, batch: Batch, acknowledgment: Acknowledgment) {
       has_accepted(state, old state, item, batch.lines, index, acknowledgment)
     }
 
+    prove if has_sealed_just(old state, batch.lines) {
+      sealed_for(state, line.item) == line.amount and line.amount != nothing
+    }
+
     var position = state.positions.get(line.item) else panic("a sealed line has a position")
     match acknowledgment.rejection(index) {
       some(reason) => position.reject(line.amount, reason)
@@ -170,4 +178,35 @@ spec fn has_accepted(
   (earlier, later) = (accepted_for(before, item), accepted_for(after, item))
   added = accepted_from(lines, count, acknowledgment, item)
   later.plays - earlier.plays == added.plays and later.cents - earlier.cents == added.cents
+}
+
+// ## The feed can't get stuck
+// If COLLECT or ACK panicked, it would panic again on every retry. Nothing calls these two
+// functions, which prove that neither does. They leave out an overflow, which the limits in
+// reports.stet are there to prevent, and the store's checks on itself. They can only see into the
+// functions above that are `inline`.
+
+pub fn collect_from_sound_books(edit state: State) -> BatchId? {
+  proved require is_sound(state)
+  claim never panics except [
+    prelude.Slice.sum,
+    store.panic_row_is_left_out,
+    store.panic_index_is_not_built,
+    store.RawIndexes.check_has_all_entries,
+    store.panic_too_many_rows,
+    store.panic_key_has_wrong_type,
+  ]
+
+  collect(edit state)
+}
+
+pub fn acknowledge_in_sound_books(
+  edit state: State,
+  id: BatchId,
+  acknowledgment: Acknowledgment,
+) -> ControlTotals fails Refusal {
+  proved require is_sound(state)
+  claim never panics except [amounts.Amount.plus, prelude.Slice.sum, store.panic_key_has_wrong_type]
+
+  acknowledge(edit state, id, acknowledgment)
 }
