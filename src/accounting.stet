@@ -2,7 +2,7 @@
 import ./amounts { ControlTotals, nothing }
 import ./batches { Acknowledgment, Batch, BatchId, Line }
 import ./invariants {
-  accepted_for, accepted_from, has_sealed_just, history_stays, is_sound, sealed_for,
+  accepted_for, accepted_from, has_sealed_just, history_stays, is_sound, sealed_for, status_of,
 }
 import ./names { Item }
 import ./refusals { Refusal }
@@ -23,9 +23,34 @@ pub inline fn collect(edit state: State, max_lines: Size = batches.max_lines) ->
       and every line in batch.lines { is_sealed_from(line, old state) }
   }
 
+  // There's a batch whenever a line is pending, and one that isn't full takes every such line.
+  claim if (old state).open_batch() is none and max_lines > 0 {
+    (result is none) == every item: Item { status_of(old state, item) is not :pending }
+  }
+
+  claim if (old state).open_batch() is none and result is some(id) {
+    state.batches.row(id) is some(batch)
+      and 1 <= batch.lines.size <= max_lines
+      and every item: Item {
+        if any line in batch.lines { line.item == item } {
+          status_of(old state, item) is :pending
+        } else {
+          state.positions.row(item) == (old state).positions.row(item)
+            and (batch.lines.size == max_lines or status_of(state, item) is not :pending)
+        }
+      }
+  }
+
+  claim if result is none { identical(state, old state) }
+
   if state.open_batch() is some(id) { return id }
 
   items = state.positions.all_with_key(it => it.queue, "pending").limit(max_lines).keys()
+  prove every item in items { status_of(state, item) is :pending }
+  prove if items.size < max_lines {
+    every item: Item { items.has(item) or status_of(state, item) is not :pending }
+  }
+
   if items.is_empty() { return none }
 
   var lines = List<Line>()

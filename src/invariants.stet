@@ -4,6 +4,7 @@ import server/store
 import ./amounts { Amount, nothing }
 import ./batches { Acknowledgment, Batch, BatchId, Line }
 import ./names { Item, Service, TrackId, TrackName }
+import ./positions { Status }
 import ./state { State }
 
 pub spec fn is_sound(state: State) -> Bool {
@@ -28,9 +29,11 @@ pub spec fn is_balanced(state: State) -> Bool {
   }
 }
 
-pub spec fn is_unmatched(state: State, item: Item) -> Bool {
-  state.positions.row(item) is some(position) and position.status() is :unmatched
+pub spec fn status_of(state: State, item: Item) -> Status {
+  if state.positions.row(item) is some(position) { position.status() } else { :up_to_date }
 }
+
+pub spec fn is_unmatched(state: State, item: Item) -> Bool { status_of(state, item) is :unmatched }
 
 // Nothing is held under a name that has a match.
 pub proof fn matched_name_is_not_held(state: State, item: Item) {

@@ -48,6 +48,11 @@ pub fn Position.adjust(edit self, change: Amount) {
   claim @reported == (old @reported).plus(change)
   claim @accepted == old @accepted and @sealed == old @sealed
 
+  // A correction to a rejected line isn't held back with it.
+  claim if old @status() is :rejected(_) and change != nothing {
+    @status() is :pending | :up_to_date
+  }
+
   @reported = @reported.plus(change)
   @unsent = @unsent.plus(change)
 }
@@ -82,6 +87,7 @@ pub fn Position.reject(edit self, amount: Amount, reason: Reason) {
 
   // It isn't offered again, unless a correction came while its batch was out.
   claim if old @unsent == nothing { @status() is not :pending }
+  claim if amount != nothing { (@status() == :rejected(reason)) == (old @unsent == nothing) }
 
   @unsent = @unsent.plus(amount)
   @sealed = nothing
