@@ -6,6 +6,7 @@ import ./batches { Acknowledgment, Batch, BatchId, Line }
 import ./names { Item, Service, TrackId, TrackName }
 import ./positions { Status }
 import ./state { State }
+import ./sums { Total }
 
 pub spec fn is_sound(state: State) -> Bool {
   figures_are_filed(state)
@@ -153,8 +154,6 @@ pub spec fn accepted_was_acknowledged(state: State) -> Bool {
   }
 }
 
-pub spec data Total { plays: Int, cents: Int }
-
 // What the accountants took for an item from the batches up to `last`.
 pub spec fn accepted_through(
   batches: store.Table<BatchId, Batch>,
@@ -166,8 +165,7 @@ pub spec fn accepted_through(
   earlier = accepted_through(batches, acknowledgments, last - 1, item)
   batch = batches.row(id) else return earlier
   acknowledgment = acknowledgments.row(id) else return earlier
-  added = accepted_from(batch.lines, batch.lines.size, acknowledgment, item)
-  Total { plays: earlier.plays + added.plays, cents: earlier.cents + added.cents }
+  earlier.plus(accepted_from(batch.lines, batch.lines.size, acknowledgment, item))
 }
 
 // What the accountants take for an item from the first `count` lines of a batch.

@@ -1,0 +1,44 @@
+// Sums over a table's rows, for claims and their proofs. None of this runs.
+import ./amounts { Amount }
+import ./names { Item, ReportId }
+
+// An Amount that can't overflow.
+pub spec data Total { plays: Int, cents: Int }
+
+pub spec fn exact(amount: Amount) -> Total { Total { plays: amount.plays, cents: amount.cents } }
+
+pub spec fn Total.plus(self, other: Total) -> Total {
+  Total { plays: @plays + other.plays, cents: @cents + other.cents }
+}
+
+// Whether the item belongs to this report. With none, every item counts.
+pub spec fn is_in(only: ReportId?, item: Item) -> Bool { only is not some(id) or item.0 == id }
+
+// Adds up a part of each of the report's rows.
+pub spec fn total<V: Copy + Owned>(
+  rows: SpecMap<Item, V>,
+  only: ReportId?,
+  part: fn(V) -> Total,
+) -> Total {
+  Total {
+    plays: rows.entry_list()
+      .sum(row => if is_in(only, row.key) { part(row.value).plays } else { 0 }),
+    cents: rows.entry_list()
+      .sum(row => if is_in(only, row.key) { part(row.value).cents } else { 0 }),
+  }
+}
+
+// Whether a walk has just the report's rows still to give, out of those that are left.
+pub spec fn is_walk_of<V: Copy + Owned>(
+  to_come: SpecMap<Item, V>,
+  left: SpecMap<Item, V>,
+  only: ReportId?,
+) -> Bool {
+  every item: Item {
+    if is_in(only, item) {
+      identical(to_come.get(item), left.get(item))
+    } else {
+      to_come.get(item) is none
+    }
+  }
+}
