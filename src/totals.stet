@@ -1,6 +1,8 @@
 // Adds up the books, so that anyone can see that they balance.
 import ./amounts { Amount, nothing }
-import ./names { ReportId }
+import ./balance
+import ./invariants { is_sound }
+import ./names { Item, ReportId }
 import ./positions { Position }
 import ./state { State }
 import ./sums { Total, exact, is_walk_of, total }
@@ -29,6 +31,15 @@ pub fn add_up(state: State, only: ReportId?) -> Totals {
   claim result.accepted.exact() == total(positions, only, accepted_part)
   claim result.pending.exact() == total(positions, only, pending_part)
   claim result.held.exact() == total(positions, only, held_part)
+
+  // Accepted, pending and held lines together equal the latest reports.
+  claim if is_sound(state) {
+    result.accepted.exact().plus(result.pending.exact()).plus(result.held.exact())
+      == result.reported.exact()
+  } by {
+    balance.totals_balance(state, only)
+    parts_add_up(positions, only)
+  }
 
   var totals = Totals { reported: add_up_figures(state, only) }
   var walk = state.positions.all()
@@ -92,4 +103,11 @@ spec fn pending_part(position: Position) -> Total {
 
 spec fn held_part(position: Position) -> Total {
   exact(if position.status() is :unmatched | :rejected(_) { position.unsent } else { nothing })
+}
+
+proof fn parts_add_up(positions: SpecMap<Item, Position>, only: ReportId?) {
+  claim total(positions, only, accepted_part)
+      .plus(total(positions, only, pending_part))
+      .plus(total(positions, only, held_part))
+    == total(positions, only, position => exact(position.reported))
 }

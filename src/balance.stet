@@ -1,0 +1,98 @@
+// Proves that books which balance for each position also balance for a whole report, or for all of
+// them. None of this runs.
+import ./invariants { figures_are_filed, is_balanced }
+import ./names { Item, ReportId }
+import ./positions { Position }
+import ./state { Figure, State }
+import ./sums { Total, exact, is_in, total }
+
+pub proof fn totals_balance(state: State, only: ReportId?) {
+  require is_balanced(state), figures_are_filed(state)
+  claim total(state.figures.contents(), only, figure => exact(figure.amount))
+    == total(state.positions.contents(), only, position => exact(position.reported))
+
+  figures = state.figures.contents().entry_list()
+  positions = state.positions.contents().entry_list()
+  all_keys = figures.map(row => row.value.position) + positions.map(row => row.key)
+  keys = all_keys.filter(key => is_in(only, key))
+  keys_balance(state, keys)
+  prove every row in figures { state.figures.row(row.key) == row.value }
+  prove every row in figures { row.value.position.0 == row.key.0 }
+  prove every row in figures { all_keys.has(row.value.position) }
+  prove every row in positions { all_keys.has(row.key) }
+  prove every row in figures { keys.has(row.value.position) == is_in(only, row.key) }
+  prove every row in positions { keys.has(row.key) == is_in(only, row.key) }
+  prove figures_for(figures, keys)
+    == total(state.figures.contents(), only, figure => exact(figure.amount))
+  prove positions_for(positions, keys)
+    == total(state.positions.contents(), only, position => exact(position.reported))
+}
+
+// The total of the figures that count toward any of these positions.
+spec fn figures_for(rows: [MapEntry<Item, Figure>], keys: [Item]) -> Total {
+  Total {
+    plays: rows.sum(row => if keys.has(row.value.position) { row.value.amount.plays } else { 0 }),
+    cents: rows.sum(row => if keys.has(row.value.position) { row.value.amount.cents } else { 0 }),
+  }
+}
+
+spec fn positions_for(rows: [MapEntry<Item, Position>], keys: [Item]) -> Total {
+  Total {
+    plays: rows.sum(row => if keys.has(row.key) { row.value.reported.plays } else { 0 }),
+    cents: rows.sum(row => if keys.has(row.key) { row.value.reported.cents } else { 0 }),
+  }
+}
+
+// Any set of positions balances, since each one that's added brings as much to both sides.
+proof fn keys_balance(state: State, keys: [Item]) {
+  require is_balanced(state)
+  claim figures_for(state.figures.contents().entry_list(), keys)
+    == positions_for(state.positions.contents().entry_list(), keys)
+
+  if keys.last() is some(key) {
+    others = keys[..keys.size - 1]
+    keys_balance(state, others)
+    prove keys == others + [key]
+    add_figures(state.figures.contents().entry_list(), others, key)
+    add_position(state.positions.contents(), others, key)
+    key_balances(state, key)
+  }
+}
+
+proof fn key_balances(state: State, key: Item) {
+  require is_balanced(state)
+  claim figures_for(state.figures.contents().entry_list(), [key]) == exact(state.booked(key))
+
+  rows = state.figures.contents().entry_list()
+  prove state.figures.sum(figure => figure.share(key).plays)
+      == rows.sum(row => row.value.share(key).plays) by {
+    unfold state.figures.sum(figure => figure.share(key).plays)
+  }
+
+  prove state.figures.sum(figure => figure.share(key).cents)
+      == rows.sum(row => row.value.share(key).cents) by {
+    unfold state.figures.sum(figure => figure.share(key).cents)
+  }
+}
+
+proof fn add_figures(rows: [MapEntry<Item, Figure>], keys: [Item], key: Item) {
+  claim figures_for(rows, keys + [key])
+    == if keys.has(key) {
+      figures_for(rows, keys)
+    } else {
+      figures_for(rows, keys).plus(figures_for(rows, [key]))
+    }
+}
+
+proof fn add_position(rows: SpecMap<Item, Position>, keys: [Item], key: Item) {
+  claim positions_for(rows.entry_list(), keys + [key])
+    == if not keys.has(key) and rows.get(key) is some(position) {
+      positions_for(rows.entry_list(), keys).plus(exact(position.reported))
+    } else {
+      positions_for(rows.entry_list(), keys)
+    }
+
+  others = rows.without(key).entry_list()
+  prove every row in others { row.key != key }
+  prove positions_for(others, keys + [key]) == positions_for(others, keys)
+}
