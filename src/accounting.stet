@@ -23,6 +23,12 @@ pub inline fn collect(edit state: State, max_lines: Size = batches.max_lines) ->
       and every line in batch.lines { is_sealed_from(line, old state) }
   }
 
+  // No line is for an unrecognized track.
+  claim if is_sound(old state) and (old state).open_batch() is none and result is some(id) {
+    state.batches.row(id) is some(batch)
+      and every line in batch.lines { invariants.is_known(state, line.item.1) }
+  }
+
   // There's a batch whenever a line is pending, and one that isn't full takes every such line.
   claim if (old state).open_batch() is none and max_lines > 0 {
     (result is none) == every item: Item { status_of(old state, item) is not :pending }

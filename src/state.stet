@@ -88,11 +88,13 @@ pub State is saved_state.Stored {
       and positions_match_figures(before, after, amount => amount.cents)
     tx.guard_rule("accepted, pending and held lines equal the latest reports", books_balance)
 
-    // `keeps_rule` can't prove `totals_match` through a loop if the key's type has a `where`, so
-    // the same rule is stated again for the prover.
     if not tx.skips_proof {
+      // `keeps_rule` can't prove `totals_match` through a loop if the key's type has a `where`, so
+      // the same rule is stated again for the prover.
       proved require stays_balanced(before, after)
+
       proved require if invariants.is_sound(before) { invariants.is_sound(after) }
+      proved require if invariants.is_sound(before) { tracks_are_known }
     }
   }
 }
@@ -146,6 +148,12 @@ pub fn State.save_position(edit self, item: Item, take position: Position) {
 
 // The batch that's waiting to be acknowledged.
 pub fn State.open_batch(self) -> BatchId? {
+  claim if invariants.one_batch_is_out(self) {
+    every id: BatchId {
+      (result == id) == (@batches.has(id) and not @acknowledgments.has(id))
+    }
+  }
+
   last = try BatchId.of(@batches.size())
   if @acknowledgments.has(last) { none } else { last }
 }
