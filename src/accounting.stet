@@ -15,6 +15,7 @@ import ./state { State }
 // line that it corrects was rejected in another.
 pub inline fn collect(edit state: State, max_lines: Size = batches.max_lines) -> BatchId? {
   claim if is_sound(old state) { is_sound(state) }
+  claim identical(state.figures, old state.figures)
   claim if (old state).open_batch() is some(open) { result == open and identical(state, old state) }
 
   // Each new line takes the accountants from what they've accepted to exactly what's reported.
@@ -112,6 +113,7 @@ pub inline fn acknowledge(
   acknowledgment: Acknowledgment,
 ) -> ControlTotals fails Refusal {
   claim if is_sound(old state) { is_sound(state) }
+  claim identical(state.figures, old state.figures)
   claim if fails { identical(state, old state) }
 
   // The reply has the count and the totals of the lines that the stored acknowledgment accepts.

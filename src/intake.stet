@@ -18,6 +18,9 @@ pub fn submit(edit state: State, report: Report, totals: ControlTotals) -> Size 
   claim if is_sound(old state) { is_sound(state) }
   claim leaves_sent_alone(old state, state)
 
+  // A report can't make its own tracks recognized.
+  claim identical(state.catalog, old state.catalog) and identical(state.matches, old state.matches)
+
   // The stored figures become this report's, and those of other reports are left alone.
   claim if succeeds {
     every item: Item {
