@@ -6,7 +6,7 @@ import ./invariants {
 }
 import ./names { Item, Service, TrackId, TrackName }
 import ./refusals { Refusal }
-import ./state { Match, State, Track }
+import ./state { Match, State, Track, stays_balanced }
 
 // Returns how many lines were held under this id, and are now pending.
 pub fn add_track(edit state: State, id: TrackId) -> Size {
@@ -60,6 +60,7 @@ pub fn add_track(edit state: State, id: TrackId) -> Size {
 pub fn match_name(edit state: State, service: Service, name: TrackName, track: TrackId) -> Size
     fails Refusal {
   claim if is_sound(old state) { is_sound(state) }
+  claim stays_balanced(old state, state)
   claim succeeds == is_known(old state, track)
   claim if fails { identical(state, old state) }
 
@@ -107,7 +108,7 @@ pub fn match_name(edit state: State, service: Service, name: TrackName, track: T
 
   for done, item in items {
     invariant every other: Item { state.reported(other) == (old state).reported(other) }
-    invariant leaves_sent_alone(old state, state)
+    invariant leaves_sent_alone(old state, state) and stays_balanced(old state, state)
     invariant if is_sound(old state) { catalog_decides(state) and is_balanced(state) }
     invariant if is_sound(old state) {
       every other: Item { is_filed(state, other) or items[done..].has(other) }

@@ -5,7 +5,7 @@ import ./names { Item }
 import ./positions { Position }
 import ./refusals { Refusal }
 import ./reports { Report }
-import ./state { Figure, Latest, State }
+import ./state { Figure, Latest, State, stays_balanced }
 
 // Makes this the latest report for its month and service, and returns how many figures changed.
 pub fn submit(edit state: State, report: Report, totals: ControlTotals) -> Size fails Refusal {
@@ -16,7 +16,7 @@ pub fn submit(edit state: State, report: Report, totals: ControlTotals) -> Size 
   }
 
   claim if is_sound(old state) { is_sound(state) }
-  claim leaves_sent_alone(old state, state)
+  claim leaves_sent_alone(old state, state) and stays_balanced(old state, state)
 
   // A report can't make its own tracks recognized.
   claim identical(state.catalog, old state.catalog) and identical(state.matches, old state.matches)
@@ -62,7 +62,7 @@ pub fn submit(edit state: State, report: Report, totals: ControlTotals) -> Size 
         }
     }
 
-    invariant leaves_sent_alone(old state, state)
+    invariant leaves_sent_alone(old state, state) and stays_balanced(old state, state)
     invariant if is_sound(old state) {
       invariants.figures_are_filed(state) and catalog_decides(state) and is_balanced(state)
     }
@@ -93,7 +93,7 @@ pub fn set_figure(edit state: State, item: Item, amount: Amount) {
   claim state.figures.differs_only_at(old state.figures, item) and is_filed(state, item)
   claim if catalog_decides(old state) { catalog_decides(state) }
   claim if is_balanced(old state) { is_balanced(state) }
-  claim leaves_sent_alone(old state, state)
+  claim leaves_sent_alone(old state, state) and stays_balanced(old state, state)
 
   if state.figures.get(item) is some(earlier) {
     state.figures.remove(item)
