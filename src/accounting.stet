@@ -2,7 +2,9 @@
 import ./amounts { ControlTotals, nothing }
 import ./batches { Acknowledgment, Batch, BatchId, Line }
 import ./invariants {
-  accepted_for, accepted_from, has_sealed_just, history_stays, is_sound, sealed_for, status_of,
+  accepted_for, accepted_from, accepted_was_acknowledged, catalog_decides, has_sealed_just,
+  history_stays, is_known, is_sound, one_batch_is_out, sealed_for, sealed_is_in_open_batch,
+  status_of,
 }
 import ./names { Item }
 import ./refusals { Refusal }
@@ -27,7 +29,7 @@ pub inline fn collect(edit state: State, max_lines: Size = batches.max_lines) ->
   // No line is for an unrecognized track.
   claim if is_sound(old state) and (old state).open_batch() is none and result is some(id) {
     state.batches.row(id) is some(batch)
-      and every line in batch.lines { invariants.is_known(state, line.item.1) }
+      and every line in batch.lines { is_known(state, line.item.1) }
   }
 
   // There's a batch whenever a line is pending, and one that isn't full takes every such line.
@@ -74,27 +76,17 @@ pub inline fn collect(edit state: State, max_lines: Size = batches.max_lines) ->
         and state.booked(other) == (old state).booked(other)
     }
 
-    invariant if is_sound(old state) { invariants.catalog_decides(state) }
+    invariant if is_sound(old state) { catalog_decides(state) }
 
     var position = state.positions.get(item) else panic("the index has only stored positions")
-    prove if is_sound(old state) { position.sealed == nothing }
     lines.push(Line { item, amount: position.seal() })
     state.positions.put(item, position)
   }
 
   id: BatchId = state.batches.size() + 1
   state.batches.insert(id, Batch(lines))
-  prove if is_sound(old state) { invariants.one_batch_is_out(state) }
-  prove if is_sound(old state) { invariants.sealed_is_in_open_batch(state) }
-  prove if is_sound(old state) { invariants.accepted_was_acknowledged(state) } by {
-    prove every item: Item {
-      invariants.accepted_through(state.batches, state.acknowledgments, id - 1, item)
-        == invariants.accepted_through(old state.batches, old state.acknowledgments, id - 1, item)
-    } by {
-      history_stays(old state, state, id - 1, item)
-    }
-  }
-
+  prove if is_sound(old state) { one_batch_is_out(state) }
+  proof history_stays(old state, state, id - 1)
   id
 }
 
@@ -143,16 +135,10 @@ pub inline fn acknowledge(
   } else {
     state.acknowledgments.insert(id, acknowledgment)
     settle(edit state, batch, acknowledgment)
-    prove if is_sound(old state) { invariants.one_batch_is_out(state) }
-    prove if is_sound(old state) { invariants.sealed_is_in_open_batch(state) }
-    prove if is_sound(old state) { invariants.accepted_was_acknowledged(state) } by {
-      prove every item: Item {
-        invariants.accepted_through(state.batches, state.acknowledgments, id - 1, item)
-          == invariants.accepted_through(old state.batches, old state.acknowledgments, id - 1, item)
-      } by {
-        history_stays(old state, state, id - 1, item)
-      }
-    }
+    prove if is_sound(old state) { one_batch_is_out(state) }
+    prove if is_sound(old state) { sealed_is_in_open_batch(state) }
+    proof history_stays(old state, state, id - 1)
+    prove if is_sound(old state) { accepted_was_acknowledged(state) }
   }
 
   batch.accepted_totals(acknowledgment)
@@ -164,14 +150,14 @@ inline fn settle(edit state: State, batch: Batch, acknowledgment: Acknowledgment
   }
 
   claim every item: Item { state.booked(item) == (old state).booked(item) }
-  claim if invariants.catalog_decides(old state) { invariants.catalog_decides(state) }
+  claim if catalog_decides(old state) { catalog_decides(state) }
   claim if has_sealed_just(old state, batch.lines) {
     every item: Item { sealed_for(state, item) == nothing }
   }
 
   for index, line in batch.lines {
     invariant every item: Item { state.booked(item) == (old state).booked(item) }
-    invariant if invariants.catalog_decides(old state) { invariants.catalog_decides(state) }
+    invariant if catalog_decides(old state) { catalog_decides(state) }
     invariant every item: Item {
       sealed_for(state, item)
         == if any i in 0..index { batch.lines[i].item == item } {

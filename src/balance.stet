@@ -1,11 +1,27 @@
-// Proves that books which balance for each position also balance for a whole report, or for all of
-// them. None of this runs.
-import ./invariants { figures_are_filed, is_balanced }
+// Proves what follows from each position's being the sum of its figures. None of this runs.
+import ./invariants {
+  figures_are_filed, is_balanced, is_known, is_sound, is_unmatched, position_for,
+}
 import ./names { Item, ReportId }
 import ./positions { Position }
 import ./state { Figure, State }
 import ./sums { Total, exact, is_in, total }
 
+// Nothing is held under a name that has a match, since no figure counts toward it.
+pub proof fn matched_name_is_not_held(state: State, item: Item) {
+  require is_sound(state)
+  claim if is_known(state, position_for(state, item).1) { not is_unmatched(state, item) }
+
+  if is_known(state, position_for(state, item).1) and not is_known(state, item.1) {
+    figures = state.figures.contents().entry_list()
+    prove every row in figures { state.figures.row(row.key) == row.value }
+    prove every row in figures { row.value.position != item }
+    prove figures_for(figures, [item]) == Total { plays: 0, cents: 0 }
+    key_balances(state, item)
+  }
+}
+
+// The books also balance for a whole report, and for all of them.
 pub proof fn totals_balance(state: State, only: ReportId?) {
   require is_balanced(state), figures_are_filed(state)
   claim total(state.figures.contents(), only, figure => exact(figure.amount))

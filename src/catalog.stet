@@ -1,4 +1,5 @@
 // Decides which tracks are recognized, and lets their held lines into later batches.
+import ./balance
 import ./intake
 import ./invariants {
   catalog_decides, is_balanced, is_filed, is_known, is_sound, is_unmatched, leaves_sent_alone,
@@ -33,10 +34,6 @@ pub fn add_track(edit state: State, id: TrackId) -> Size {
 
   waiting = state.positions.all_with_key(it => it.unmatched, id).keys()
   prove every item in waiting { item.1 == id }
-  prove every item: Item {
-    if item.1 == id and state.positions.row(item)?.is_recognized == false { waiting.has(item) }
-  }
-
   for done, item in waiting {
     invariant every other: Item {
       match (old state).positions.row(other) {
@@ -91,7 +88,7 @@ pub fn match_name(edit state: State, service: Service, name: TrackName, track: T
     prove every item: Item {
       if is_known(state, position_for(state, item).1) { not is_unmatched(state, item) }
     } by {
-      invariants.matched_name_is_not_held(state, item)
+      balance.matched_name_is_not_held(state, item)
     }
   }
 
@@ -100,12 +97,6 @@ pub fn match_name(edit state: State, service: Service, name: TrackName, track: T
   state.matches.put((service, name), Match { track })
 
   items = state.figures.all_with_key(it => it.name, (service, name)).keys()
-  prove every item: Item {
-    if state.figures.row(item) is not none and item.0.service == service and item.1 == name {
-      items.has(item)
-    }
-  }
-
   for done, item in items {
     invariant every other: Item { state.reported(other) == (old state).reported(other) }
     invariant leaves_sent_alone(old state, state) and stays_balanced(old state, state)

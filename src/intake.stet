@@ -1,6 +1,8 @@
 // Compares each report with the revision before it, and queues the differences.
 import ./amounts { Amount, ControlTotals, nothing }
-import ./invariants { catalog_decides, is_balanced, is_filed, is_sound, leaves_sent_alone }
+import ./invariants {
+  catalog_decides, figures_are_filed, is_balanced, is_filed, is_sound, leaves_sent_alone,
+}
 import ./names { Item }
 import ./positions { Position }
 import ./refusals { Refusal }
@@ -64,7 +66,7 @@ pub fn submit(edit state: State, report: Report, totals: ControlTotals) -> Size 
 
     invariant leaves_sent_alone(old state, state) and stays_balanced(old state, state)
     invariant if is_sound(old state) {
-      invariants.figures_are_filed(state) and catalog_decides(state) and is_balanced(state)
+      figures_are_filed(state) and catalog_decides(state) and is_balanced(state)
     }
 
     set_figure(edit state, item, report.figure(item))

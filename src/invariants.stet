@@ -30,36 +30,6 @@ pub spec fn is_balanced(state: State) -> Bool {
   }
 }
 
-pub spec fn status_of(state: State, item: Item) -> Status {
-  if state.positions.row(item) is some(position) { position.status() } else { :up_to_date }
-}
-
-pub spec fn is_unmatched(state: State, item: Item) -> Bool { status_of(state, item) is :unmatched }
-
-// Nothing is held under a name that has a match.
-pub proof fn matched_name_is_not_held(state: State, item: Item) {
-  require is_sound(state)
-  claim if is_known(state, position_for(state, item).1) { not is_unmatched(state, item) }
-
-  if is_known(state, position_for(state, item).1) and not is_known(state, item.1) {
-    prove every other: Item { state.figures.row(other)?.position != item }
-    rows = state.figures.contents().entry_list()
-    prove every row in rows { state.figures.row(row.key) == row.value }
-    prove every row in rows { row.value.position != item }
-    prove rows.sum(row => row.value.share(item).plays) == 0
-    prove rows.sum(row => row.value.share(item).cents) == 0
-    prove state.figures.sum(figure => figure.share(item).plays)
-        == rows.sum(row => row.value.share(item).plays) by {
-      unfold state.figures.sum(figure => figure.share(item).plays)
-    }
-
-    prove state.figures.sum(figure => figure.share(item).cents)
-        == rows.sum(row => row.value.share(item).cents) by {
-      unfold state.figures.sum(figure => figure.share(item).cents)
-    }
-  }
-}
-
 // ## Tracks
 
 // A figure counts toward its own month, service and territory, under the track that its name is
@@ -100,6 +70,12 @@ pub spec fn catalog_decides(state: State) -> Bool {
     }
   }
 }
+
+pub spec fn status_of(state: State, item: Item) -> Status {
+  if state.positions.row(item) is some(position) { position.status() } else { :up_to_date }
+}
+
+pub spec fn is_unmatched(state: State, item: Item) -> Bool { status_of(state, item) is :unmatched }
 
 // ## Batches
 
@@ -186,7 +162,7 @@ spec fn taken(lines: [Line], index: Int, item: Item, acknowledgment: Acknowledgm
 }
 
 // A later batch or acknowledgment doesn't alter what was taken from the earlier ones.
-pub proof fn history_stays(before: State, after: State, last: Int, item: Item) {
+pub proof fn history_stays(before: State, after: State, last: Int) {
   require every id: BatchId {
     if id <= last {
       identical(after.batches.row(id), before.batches.row(id))
@@ -194,10 +170,12 @@ pub proof fn history_stays(before: State, after: State, last: Int, item: Item) {
     }
   }
 
-  claim accepted_through(after.batches, after.acknowledgments, last, item)
-    == accepted_through(before.batches, before.acknowledgments, last, item)
+  claim every item: Item {
+    accepted_through(after.batches, after.acknowledgments, last, item)
+      == accepted_through(before.batches, before.acknowledgments, last, item)
+  }
 
-  if last >= 1 { history_stays(before, after, last - 1, item) }
+  if last >= 1 { history_stays(before, after, last - 1) }
 }
 
 // Whether a change left alone all that has reached the accountants.
