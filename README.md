@@ -84,17 +84,28 @@ A month is written `2026-11`, and a territory is two capital letters. A service 
 A refused request changes nothing. After `maybe_saved` or a lost reply, send the request again. A batch can be collected more than once, so the accounting client has to book each batch number only once.
 
 ## What's proved
-These are about the stored books. They assume that the store keeps rows as it says, and leave out a request that panics, which saves nothing.
-- No command changes or removes a sealed batch or an acknowledgment. A batch's control totals are those of its lines.
-- When a report is taken, the stored figures become exactly that report's, and other reports' are left alone. It's taken exactly when its totals match and it's a later revision or an identical copy of the latest.
-- A report with the same figures as the latest queues nothing.
-- After every command, what's accepted, what's sealed and what's still unsent add up to the stored figures, in plays and cents, for each month, service, track and territory. Which track a figure counts toward, and whether an unsent line is pending or held, are only tested.
-- Each line of a new batch is exactly what's reported less what has been accepted. That every pending line reaches a batch, and that only one batch is out at a time, are only tested.
-- A batch's first acknowledgment is taken exactly when its count and totals match and its rejected lines exist. It accepts just the other lines. A refused or repeated one changes nothing.
+The proofs begin at a parsed request and end at the values in its reply. They assume that the store keeps rows as it says, and that the books began empty and only this program has changed them. Apart from the last one below, they leave out a request that panics, which saves nothing.
 
-That a batch has only tracks from the catalog is checked on every change, before it's saved.
+After every command, including any that's added later:
+- No sealed batch or acknowledgment has been changed or removed. A batch's control totals are those of its lines, and an acknowledgment's are those of its batch.
+- What's accepted, what's sealed and what's still unsent add up to the stored figures, in plays and cents, for each month, service, track and territory.
+- Each figure counts toward its own month, service and territory, and the track that its name is matched to, or else the name itself.
+- A batch has only tracks from the catalog. A line waits for a match only if its track isn't there.
+- Batches are numbered from 1 with no gaps, and only the last can be unacknowledged. What's sealed is exactly that batch's lines.
+- What's accepted is exactly the sum of the acknowledged batches' lines, leaving out those that were rejected.
 
-The rest is only tested: reading requests and writing replies, matching, holding and releasing lines, TOTALS, clients that act at once, and that what was confirmed survives a crash, a power loss or a full disk. src/model.tests compares random histories with a slow model, and test/run.stet takes the largest reports through the built server.
+Of each command:
+- **REPORT:** Each line is added to its own name and territory. A report is taken exactly when its totals match and it's a later revision or an identical copy of the latest. The stored figures then become exactly that report's, and other reports' are left alone. One with the same figures as the latest queues nothing. No other command changes a figure's amount.
+- **TRACK and MATCH:** Afterwards, no line of that track, or of that service's name, still waits for a match. A match is taken exactly when its track is in the catalog, and applies to just that service and name. Neither these, nor REPORT or RELEASE, change what's sealed or accepted.
+- **COLLECT:** It gives the open batch if there is one, and otherwise seals one exactly when a line is pending. Each line is a pending one, and is exactly what's reported less what has been accepted. A batch that isn't full leaves no line pending, and a full one leaves the rest as they were. That the oldest go first is only tested.
+- **ACK:** A batch's first acknowledgment is taken exactly when its count and totals match and its rejected lines exist. It accepts just the other lines, and the reply has their count and totals. A refused or repeated one changes nothing. That the rejected lines are then held, and that an identical repeat gets `OK`, are only tested.
+- **HELD and RELEASE:** Each line that's listed is held, with that amount and cause, and a first page that isn't full has them all. That longer lists miss none is only tested. A release is taken exactly when the line is held as rejected, and makes just that line pending.
+- **TOTALS:** Each number is the sum of the stored lines of that kind, for the one report or for all. Accepted, pending and held add up to what's reported.
+- COLLECT and ACK never panic over the state of a line or a batch, which would block the feed. That leaves out the store's checks on itself, and an overflow. That the limits on a report prevent one is only tested.
+
+The first two rules, and that a batch has only tracks from the catalog, are also checked on every change, before it's saved. Nothing checks the others as the server runs.
+
+The rest is only tested: reading requests, passing them to the commands and writing replies, the counts that REPORT, TRACK and MATCH return, the time limits and `ERR busy`, clients that act at once, and that what was confirmed survives a crash, a power loss or a full disk. src/model.tests compares random histories with a slow model, and test/run.stet takes the most clients and the largest reports through the built server.
 
 ## Size
 The books are kept in memory as well as on disk, and nothing expires. Half a million lines take about 250 MB. A report is saved as one change, which other changes wait for. A full one takes one to three seconds, or about ten if it renames every line with the longest names.
@@ -102,5 +113,5 @@ The books are kept in memory as well as on disk, and nothing expires. Half a mil
 ## The code
 - **main.stet** opens the store and listens. **talk.stet** handles a connection, with **protocol.stet** and **replies.stet** for the text.
 - **intake.stet**, **catalog.stet**, **accounting.stet**, **held.stet** and **totals.stet** carry out the commands.
-- **state.stet** has the stored tables, and the rules that every change has to follow.
+- **state.stet** has the stored tables, and the rules that every change has to follow. **invariants.stet** says what's true of the books at all times, and **balance.stet** and **sums.stet** help to prove what follows from that. None of those three runs.
 - **reports.stet**, **positions.stet** and **batches.stet** have the main types. Start with positions.stet, which follows one figure from its report to the accountants.
