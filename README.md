@@ -84,7 +84,7 @@ A month is written `2026-11`, and a territory is two capital letters. A service 
 A refused request changes nothing. After `maybe_saved` or a lost reply, send the request again. A batch can be collected more than once, so the accounting client has to book each batch number only once.
 
 ## What's proved
-The proofs begin at a parsed request and end at the values in its reply. They assume that the store keeps rows as it says, and that the books began empty and only this program has changed them. Apart from the last one below, they leave out a request that panics, which saves nothing.
+The proofs are about the stored books and the functions that carry out the commands, and stop short of the text of a request or a reply. They assume that the store keeps rows as it says, and that the books began empty and only this program has changed them. Apart from the last one below, they leave out a request that panics, which saves nothing.
 
 After every command, including any that's added later:
 - No sealed batch or acknowledgment has been changed or removed. A batch's control totals are those of its lines, and an acknowledgment's are those of its batch.
@@ -103,7 +103,7 @@ Of each command:
 - **TOTALS:** Each number is the sum of the stored lines of that kind, for the one report or for all. Accepted, pending and held add up to what's reported.
 - COLLECT and ACK never panic over the state of a line or a batch, which would block the feed. That leaves out the store's checks on itself, and an overflow. That the limits on a report prevent one is only tested.
 
-The first two rules, and that a batch has only tracks from the catalog, are also checked on every change, before it's saved. Nothing checks the others as the server runs.
+Some of these are also checked on every change, before it's saved: that batches and acknowledgments never change and have the same totals, that the lines add up to the figures, and that a batch has only tracks from the catalog. Nothing checks the rest of invariants.stet as the server runs.
 
 The rest is only tested: reading requests, passing them to the commands and writing replies, the counts that REPORT, TRACK and MATCH return, the time limits and `ERR busy`, clients that act at once, and that what was confirmed survives a crash, a power loss or a full disk. src/model.tests compares random histories with a slow model, and test/run.stet takes the most clients and the largest reports through the built server.
 

@@ -14,7 +14,6 @@ pub proof fn matched_name_is_not_held(state: State, item: Item) {
 
   if is_known(state, position_for(state, item).1) and not is_known(state, item.1) {
     figures = state.figures.contents().entry_list()
-    prove every row in figures { state.figures.row(row.key) == row.value }
     prove every row in figures { row.value.position != item }
     prove figures_for(figures, [item]) == Total { plays: 0, cents: 0 }
     key_balances(state, item)

@@ -98,7 +98,10 @@ pub fn match_name(edit state: State, service: Service, name: TrackName, track: T
 
   items = state.figures.all_with_key(it => it.name, (service, name)).keys()
   for done, item in items {
+    // Each figure is put back with the amount that it had,
     invariant every other: Item { state.reported(other) == (old state).reported(other) }
+
+    // so the only thing that moves is what's unsent.
     invariant leaves_sent_alone(old state, state) and stays_balanced(old state, state)
     invariant if is_sound(old state) { catalog_decides(state) and is_balanced(state) }
     invariant if is_sound(old state) {
