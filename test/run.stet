@@ -103,6 +103,15 @@ fn turn_away_a_client(port: net.Port) {
   for edit client in clients { client.check("COLLECT", "EMPTY") }
 }
 
+// A full report needs more than 64 MB to be saved.
+fn refuse_a_report_that_doesnt_fit(port: net.Port) {
+  var client = Client(port)
+  client.check(report("2026-11 tide 1", 100_000, i => "T{i}"), "ERR not_saved")
+  client.check("TOTALS", "OK reported 0 0 accepted 0 0 pending 0 0 held 0 0")
+}
+
+fn little_memory() -> List<exec.EnvVar> { [exec.EnvVar { name: "STET_MEMORY", value: "64M" }] }
+
 fn with_server<E>(take variables: List<exec.EnvVar> = [], work: fn(net.Port) fails E) {
   program = Env.get("PROGRAM") else panic("PROGRAM isn't set")
   port = settings.port("PORT") else panic("PORT isn't set")
@@ -120,7 +129,8 @@ fn with_server<E>(take variables: List<exec.EnvVar> = [], work: fn(net.Port) fai
 }
 
 fn main() {
-  with_server([exec.EnvVar { name: "STET_MEMORY", value: "64M" }], port => turn_away_a_client(port))
+  with_server(little_memory(), port => turn_away_a_client(port))
+  with_server(little_memory(), port => refuse_a_report_that_doesnt_fit(port))
 
   with_server(port => {
     settle_a_full_report(port)
