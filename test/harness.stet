@@ -1,0 +1,69 @@
+// What the scripts share. Each one starts in an empty folder, with the built program's path in
+// PROGRAM and a free port in PORT.
+import exec
+import net
+import settings
+import streams
+
+const largest = 10_000_000_000
+
+pub type Client { pub socket: net.Conn, pub lines: streams.LineReader }
+
+pub fn Client.new(port: net.Port) -> Client {
+  Client { socket: net.connect("127.0.0.1", port), lines: streams.LineReader.new_fail_fast(1_000) }
+}
+
+pub fn Client.read_line(edit self) -> Text {
+  if not @socket.next_line(edit @lines) { panic("the server closed the connection") }
+  @lines.line().utf8_lossy()
+}
+
+// Returns the first line of the reply.
+pub fn Client.ask(edit self, request: Str) -> Text {
+  @socket.add("{request}\n".bytes)
+  @read_line()
+}
+
+pub fn Client.check(edit self, request: Str, expected: Str) {
+  reply = @ask(request)
+  if reply != expected { panic("expected {expected}, and got {reply}") }
+}
+
+// Returns a listing's END line.
+pub fn Client.read_to_end(edit self) -> Text {
+  loop {
+    line = @read_line()
+    if line.starts_with("END ") { return line }
+  }
+}
+
+// Each line has the largest numbers, and each track is in 100 territories.
+pub fn report(header: Str, line_count: Int, track: fn(Int) -> Text) -> Text {
+  var text = "REPORT {header}\n"
+  for i in 0..line_count {
+    territory = "{"ABCDEFGHIJ"[i / 10 % 10..][..1]}{"ABCDEFGHIJ"[i % 10..][..1]}"
+    text.add("{territory} {largest} {-largest} {track(i / 100)}\n")
+  }
+
+  text + "END {line_count} {amount_of(line_count)}"
+}
+
+pub fn amount_of(line_count: Int) -> Text { "{line_count * largest} {-line_count * largest}" }
+
+pub fn little_memory() -> List<exec.EnvVar> { [exec.EnvVar { name: "STET_MEMORY", value: "64M" }] }
+
+pub fn with_server<E>(take variables: List<exec.EnvVar> = [], work: fn(net.Port) fails E) {
+  program = Env.get("PROGRAM") else panic("PROGRAM isn't set")
+  port = settings.port("PORT") else panic("PORT isn't set")
+  command = exec.any_program(program, ["--port", "{port}"])
+  :started(server) = exec.start(command, exec.Start {
+    output: :pipe,
+    error: :inherit,
+    settings: variables,
+  }) else panic("the server didn't start")
+
+  if Exec.stream(server, :output)?.next() is none { panic("the server didn't start") }
+
+  work(port)
+  if exec.stop(server, :term, 1m) is not :exited(0) { panic("the server didn't stop cleanly") }
+}

@@ -1,0 +1,82 @@
+// Runs the built server out of memory. Whatever a client asks for, it's either done and confirmed,
+// or refused with nothing changed, and the connection stays open.
+import net
+import tasks
+import ./harness { Client, amount_of, little_memory, report, with_server }
+
+// A full report needs more than 64 MB to be saved.
+fn refuse_a_report_that_doesnt_fit(port: net.Port) {
+  var client = Client(port)
+  client.check(report("2026-11 tide 1", 100_000, i => "T{i}"), "ERR not_saved")
+  client.check("TOTALS", "OK reported 0 0 accepted 0 0 pending 0 0 held 0 0")
+}
+
+// What TOTALS says of books with these numbers of lines.
+fn books(accepted: Int = 0, pending: Int = 0, held: Int = 0) -> Text {
+  "OK reported {amount_of(accepted + pending + held)} accepted {amount_of(accepted)} "
+    + "pending {amount_of(pending)} held {amount_of(held)}"
+}
+
+// Returns whether it was saved. If not, the request has to have been refused.
+fn was_saved(reply: Str, confirmation: Str) -> Bool {
+  if reply != confirmation and reply != "ERR not_saved" {
+    panic("expected {confirmation} or ERR not_saved, and got {reply}")
+  }
+
+  reply == confirmation
+}
+
+// Sends a report of unrecognized tracks, and returns how many lines the books gained.
+fn offer_report(edit client: Client, id: Str, line_count: Int, name_size: Size) -> Int {
+  reply = client.ask(report("{id} 1", line_count, i => "{i}".pad_start(name_size, 'x')))
+  gained = if was_saved(reply, "OK {line_count}") { line_count } else { 0 }
+  client.check("TOTALS {id}", books(held: gained))
+  gained
+}
+
+// Reports run out of memory as they arrive, or as they're saved, or because of each other. They get
+// smaller until the books are full. Returns how many lines were taken.
+fn offer_reports_at_once(port: net.Port) -> Int {
+  gains = tasks.map_index(8, i => {
+    var client = Client(port), gained = 0
+    for round, line_count in [100_000, 30_000, 10_000, 3_000, 3_000, 1_000, 1_000, 300, 300] {
+      gained += offer_report(edit client, "2026-11 s{round}-{i}", line_count, [200, 12][i % 2])
+    }
+
+    gained
+  })
+
+  held = gains.sum()
+  if held == 0 { panic("no report was taken") }
+  held
+}
+
+// A short request can be a large change, if its name is in many reports.
+fn free_lines_of_many_reports(port: net.Port) -> Int {
+  var client = Client(port)
+  client.check("TRACK A", "OK 0")
+  for year in 1000..1800 {
+    client.check(report("{year}-01 tide 1", 100, _ => "B"), "OK 100")
+  }
+
+  for request in ["MATCH tide A B", "TRACK B"] {
+    client.check(request, "ERR not_saved")
+    client.check("TOTALS", books(held: 80_000))
+  }
+
+  80_000
+}
+
+fn main() {
+  var held = 0
+  with_server(little_memory(), port => {
+    refuse_a_report_that_doesnt_fit(port)
+    held += free_lines_of_many_reports(port)
+    held += offer_reports_at_once(port)
+  })
+
+  with_server(port => {
+    var client = Client(port)
+    client.check("TOTALS", books(held: held))
+  })
+}
