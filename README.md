@@ -105,10 +105,10 @@ Of each command:
 
 Some of these are also checked on every change, before it's saved: that batches and acknowledgments never change and have the same totals, that the lines add up to the figures, and that a batch has only tracks from the catalog. Nothing checks the rest of invariants.stet as the server runs.
 
-The rest is only tested: reading requests, passing them to the commands and writing replies, the counts that REPORT, TRACK and MATCH return, the time limits and `ERR busy`, clients that act at once, and that what was confirmed survives a crash, a power loss or a full disk. src/model.tests compares random histories with a slow model, and test/run.stet takes the most clients and the largest reports through the built server.
+The rest is only tested: reading requests, passing them to the commands and writing replies, the counts that REPORT, TRACK and MATCH return, the time limits and `ERR busy`, running out of memory, clients that act at once, and that what was confirmed survives a crash, a power loss or a full disk. src/model.tests compares random histories with a slow model, test/run.stet takes the most clients and the largest reports through the built server, and test/memory.stet runs it out of memory.
 
 ## Size
-The books are kept in memory as well as on disk, and nothing expires. Half a million lines take about 250 MB. A report is saved as one change, which other changes wait for. A full one takes one to three seconds, or about ten if it renames every line with the longest names.
+The books are kept in memory as well as on disk, and nothing expires. Half a million lines take about 250 MB. A report is saved as one change, which other changes wait for. A full one takes one to three seconds, or about ten if it renames every line with the longest names. While it's saved it needs about 200 MB more, or 650 MB in that worst case. The server uses up to three quarters of `STET_MEMORY`, or of the machine's memory, and refuses a change that doesn't fit.
 
 ## The code
 - **main.stet** opens the store and listens. **talk.stet** handles a connection, with **protocol.stet** and **replies.stet** for the text.

@@ -3,6 +3,7 @@
 import cores
 import error
 import net
+import queue
 import tasks
 import server/listener { Connection }
 import server/rules
@@ -18,7 +19,7 @@ import ./protocol
 import ./refusals { Refusal }
 import ./replies
 import ./reports { Report }
-import ./state { database }
+import ./state { State, database }
 import ./totals as books
 
 const max_line_size = 512
@@ -36,6 +37,8 @@ pub const options: listener.Options = listener.Options {
 // A request couldn't be read. Its lines are counted from 1.
 data Malformed { line_number: Int }
 
+type ReportPart = line(reports.Line) | end(ControlTotals)
+
 pub fn handle_connection(edit connection: Connection) {
   loop {
     connection.mark_idle()  // A shutdown doesn't wait for a connection that is between requests.
@@ -47,6 +50,10 @@ pub fn handle_connection(edit connection: Connection) {
         error.Error(failure) => {
           Log.line("can't save a change: {failure}")
           if failure.had_no_effect() { "ERR not_saved" } else { "ERR maybe_saved" }
+        }
+        tasks.StopReport(stop) => {
+          Log.line("can't save a change: {stop}")
+          if stop.had_side_effect { "ERR maybe_saved" } else { "ERR not_saved" }
         }
         listener.EndReason(reason) => fail reason
       }
@@ -62,14 +69,11 @@ fn respond(edit connection: Connection) -> Text {
   command = protocol.parse_command(line) else fail Malformed { line_number: 1 }
   match command {
     :add_track(id) => {
-      released = database.change(rules.no_caller(), (state, _) => catalog.add_track(edit state, id))
+      released = save(state => catalog.add_track(edit state, id))
       "OK {released}"
     }
     :match_name(service, name, track) => {
-      moved = database.change(
-        rules.no_caller(),
-        (state, _) => catalog.match_name(edit state, service, name, track),
-      )
+      moved = save(state => catalog.match_name(edit state, service, name, track))
       "OK {moved}"
     }
     :report(header) => {
@@ -80,15 +84,14 @@ fn respond(edit connection: Connection) -> Text {
       }) else fail listener.EndReason.full
     }
     :collect => {
-      id = database.change(rules.no_caller(), (state, _) => accounting.collect(edit state))
-        else return "EMPTY"
+      id = save(state => accounting.collect(edit state)) else return "EMPTY"
       replies.batch(id, database.state().batch(id))
     }
     :batch(id) => replies.batch(id, database.state().batch(id))
     :acknowledge(id) => receive_acknowledgment(edit connection, id)
     :held(after) => replies.held_lines(held.page(database.state(), after))
     :release(item) => {
-      database.change(rules.no_caller(), (state, _) => held.release(edit state, item))
+      save(state => held.release(edit state, item))
       "OK"
     }
     :totals(only) => {
@@ -101,18 +104,51 @@ fn respond(edit connection: Connection) -> Text {
   }
 }
 
+// The lines are gathered in a task of their own, so that only that task is stopped if they don't
+// fit in memory. The rest of the report is then read and dropped.
 fn receive_report(edit connection: Connection, header: reports.Header) -> Text {
-  var report = Report(header)
+  (_, changed) = queue.Queue<ReportPart>.new(256).with_handle(
+    parts => tasks.all(
+      () => {
+        read_report(edit connection, part => queue.put(parts, part))
+        queue.close(parts)
+      },
+      () => submit_report(header, () => queue.pop(parts)) catch tasks.StopReport(stop) {
+        while queue.pop(parts) is :ok(_) {}
+        fail stop
+      },
+    )
+  )
+
+  "OK {changed}"
+}
+
+// `pass_on` returns false if this task has been canceled.
+fn read_report(edit connection: Connection, pass_on: fn(take ReportPart) -> Bool) {
+  var line_count = 0
   totals = read_body(edit connection, line => {
     parsed = protocol.parse_report_line(line) else return false
-    if report.is_full() { return false }
-    report.add(parsed)
+    if line_count == reports.max_lines { return false }
+    line_count += 1
+    if not pass_on(:line(parsed)) { fail listener.EndReason.aborted }
     true
   })
 
-  changed =
-    database.change(rules.no_caller(), (state, _) => intake.submit(edit state, report, totals))
-  "OK {changed}"
+  if not pass_on(:end(totals)) { fail listener.EndReason.aborted }
+}
+
+// Returns how many figures changed.
+fn submit_report(header: reports.Header, next: concurrent fn() -> tasks.Next<ReportPart>) -> Size {
+  tasks.isolated(() => {
+    var report = Report(header)
+    loop {
+      :ok(part) = next() else fail listener.EndReason.aborted
+      match part {
+        :line(line) => report.add(line)
+        :end(totals) => return save(state => intake.submit(edit state, report, totals))
+      }
+    }
+  })
 }
 
 fn receive_acknowledgment(edit connection: Connection, id: BatchId) -> Text {
@@ -125,15 +161,18 @@ fn receive_acknowledgment(edit connection: Connection, id: BatchId) -> Text {
   })
 
   acknowledgment = Acknowledgment { totals, rejections }
-  accepted = database.change(
-    rules.no_caller(),
-    (state, _) => accounting.acknowledge(edit state, id, acknowledgment),
-  )
+  accepted = save(state => accounting.acknowledge(edit state, id, acknowledgment))
   "OK {replies.control_totals(accepted)}"
 }
 
+// A change that runs out of memory is stopped. It has a task of its own, so that the connection is
+// still there to say so.
+inline fn save<T: Copy + Owned>(change: pure fn(edit State) -> T fails Refusal) -> T {
+  tasks.isolated(() => database.change(rules.no_caller(), (state, _) => change(edit state)))
+}
+
 // Reads the rest of a request, up to its END line. `take_line` returns false for a bad line.
-fn read_body(edit connection: Connection, take_line: fn(Str) -> Bool) -> ControlTotals {
+fn read_body<E>(edit connection: Connection, take_line: fn(Str) -> Bool fails E) -> ControlTotals {
   var line_number = 1
   loop {
     line_number += 1

@@ -1,5 +1,5 @@
-// Runs the built server out of memory. Whatever a client asks for, it's either done and confirmed,
-// or refused with nothing changed, and the connection stays open.
+// Runs the built server out of memory. Every request still has to get a reply, and the books have
+// to agree with it.
 import net
 import tasks
 import ./harness { Client, amount_of, little_memory, report, with_server }
@@ -17,21 +17,19 @@ fn books(accepted: Int = 0, pending: Int = 0, held: Int = 0) -> Text {
     + "pending {amount_of(pending)} held {amount_of(held)}"
 }
 
-// Returns whether it was saved. If not, the request has to have been refused.
-fn was_saved(reply: Str, confirmation: Str) -> Bool {
-  if reply != confirmation and reply != "ERR not_saved" {
-    panic("expected {confirmation} or ERR not_saved, and got {reply}")
-  }
-
-  reply == confirmation
-}
-
 // Sends a report of unrecognized tracks, and returns how many lines the books gained.
 fn offer_report(edit client: Client, id: Str, line_count: Int, name_size: Size) -> Int {
   reply = client.ask(report("{id} 1", line_count, i => "{i}".pad_start(name_size, 'x')))
-  gained = if was_saved(reply, "OK {line_count}") { line_count } else { 0 }
-  client.check("TOTALS {id}", books(held: gained))
-  gained
+  totals = client.ask("TOTALS {id}")
+
+  // The server can't tell whether it's saved if memory ran out as it was handed to the store.
+  if totals == books(held: line_count)
+      and (reply == "OK {line_count}" or reply == "ERR maybe_saved") {
+    return line_count
+  }
+
+  if totals == books() and reply is "ERR not_saved" | "ERR maybe_saved" { return 0 }
+  panic("a report got {reply}, and then its totals were {totals}")
 }
 
 // Reports run out of memory as they arrive, or as they're saved, or because of each other. They get
