@@ -1,4 +1,4 @@
-// Runs the built server out of memory. Every request still has to get a reply, and the books have
+// Runs the built server out of memory. Every change still has to get a reply, and the books have
 // to agree with it.
 import net
 import tasks
@@ -8,13 +8,12 @@ import ./harness { Client, amount_of, little_memory, report, with_server }
 fn refuse_a_report_that_doesnt_fit(port: net.Port) {
   var client = Client(port)
   client.check(report("2026-11 tide 1", 100_000, i => "T{i}"), "ERR not_saved")
-  client.check("TOTALS", "OK reported 0 0 accepted 0 0 pending 0 0 held 0 0")
+  client.check("TOTALS", books(held: 0))
 }
 
-// What TOTALS says of books with these numbers of lines.
-fn books(accepted: Int = 0, pending: Int = 0, held: Int = 0) -> Text {
-  "OK reported {amount_of(accepted + pending + held)} accepted {amount_of(accepted)} "
-    + "pending {amount_of(pending)} held {amount_of(held)}"
+// What TOTALS says of books that have only held lines.
+fn books(held: Int) -> Text {
+  "OK reported {amount_of(held)} accepted 0 0 pending 0 0 held {amount_of(held)}"
 }
 
 // Sends a report of unrecognized tracks, and returns how many lines the books gained.
@@ -28,7 +27,7 @@ fn offer_report(edit client: Client, id: Str, line_count: Int, name_size: Size) 
     return line_count
   }
 
-  if totals == books() and reply is "ERR not_saved" | "ERR maybe_saved" { return 0 }
+  if totals == books(held: 0) and reply is "ERR not_saved" | "ERR maybe_saved" { return 0 }
   panic("a report got {reply}, and then its totals were {totals}")
 }
 
