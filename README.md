@@ -88,6 +88,7 @@ The proofs are about the stored books and the functions that carry out the comma
 
 After every command, including any that's added later:
 - No sealed batch or acknowledgment has been changed or removed. A batch's control totals are those of its lines, and an acknowledgment's are those of its batch.
+- No report's revision has been lowered or forgotten.
 - What's accepted, what's sealed and what's still unsent add up to the stored figures, in plays and cents, for each month, service, track and territory.
 - Each figure counts toward its own month, service and territory, and the track that its name is matched to, or else the name itself.
 - A batch has only tracks from the catalog. A line waits for a match only if its track isn't there.
@@ -103,7 +104,7 @@ Of each command:
 - **TOTALS:** Each number is the sum of the stored lines of that kind, for the one report or for all. Accepted, pending and held add up to what's reported.
 - COLLECT and ACK never panic over the state of a line or a batch, which would block the feed. That leaves out the store's checks on itself, and an overflow. That the limits on a report prevent one is only tested.
 
-Some of these are also checked on every change, before it's saved: that batches and acknowledgments never change and have the same totals, that the lines add up to the figures, and that a batch has only tracks from the catalog. Nothing checks the rest of invariants.stet as the server runs.
+Some of these are also checked on every change, before it's saved: that batches and acknowledgments never change and have the same totals, that a revision never goes back, that the lines add up to the figures, and that a batch has only tracks from the catalog. Nothing checks the rest of invariants.stet as the server runs.
 
 The rest is only tested: reading requests, passing them to the commands and writing replies, the counts that REPORT, TRACK and MATCH return, the time limits and `ERR busy`, running out of memory, clients that act at once, and that what was confirmed survives a crash, a power loss or a full disk. src/model.tests compares random histories with a slow model, test/run.stet takes the most clients and the largest reports through the built server, and test/memory.stet runs it out of memory.
 

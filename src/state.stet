@@ -62,6 +62,14 @@ pub State is saved_state.Stored {
     kept_tracks_stay = tx.keeps_rule("a track stays in the catalog", tracks_stay)
     proved require kept_tracks_stay
 
+    // Otherwise a late copy of an earlier revision could undo a correction.
+    revisions_rise = after.reports.all_changes(before.reports, (_, earlier, later) => {
+      (earlier?.revision else 0) <= (later?.revision else 0)
+    })
+
+    kept_revisions_rise = tx.keeps_rule("a report's revision never goes back", revisions_rise)
+    proved require kept_revisions_rise
+
     batches_stay = after.batches.all_old_rows(before.batches, _ => false)
     kept_batches_stay = tx.keeps_rule("a sealed batch never changes", batches_stay)
     proved require kept_batches_stay

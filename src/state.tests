@@ -1,7 +1,8 @@
 // These tests break each of the store's rules on purpose, which the commands never do.
 import ./amounts { ControlTotals }
 import ./helpers {
-  acknowledge_open, amount, collect_lines, is_allowed, item, send_report, state_with_tracks,
+  acknowledge_open, amount, collect_lines, is_allowed, item, november, send_report,
+  state_with_tracks,
 }
 
 fn state_with_report() -> State {
@@ -14,6 +15,19 @@ test "a track can't leave the catalog" {
   before = state_with_report()
   var after = copy before
   after.catalog.remove("A")
+  expect not is_allowed(before, after)
+}
+
+test "a report's revision can't be lowered or forgotten" {
+  var before = State {}
+  _ = send_report(edit before, 2, [])
+
+  var after = copy before
+  after.reports.put(november, Latest { revision: 3 })
+  expect is_allowed(before, after)
+  after.reports.put(november, Latest { revision: 1 })
+  expect not is_allowed(before, after)
+  after.reports.remove(november)
   expect not is_allowed(before, after)
 }
 
