@@ -3,11 +3,16 @@
 ## Open questions
 SPEC.md is silent on these. Each says what the program does until the owner decides.
 
-- **Which report is the latest?** The sender numbers the revisions of a service's report for a month, and the highest wins. Going by arrival would let a delayed retry undo a correction.
-- **What happens to a rejected line?** It's held, with the accountant's reason, until someone releases it or a correction changes it. Sending it straight back would only get it rejected again.
+- **Which report is the latest?** The sender numbers the revisions of a service's report for a month, and the highest wins. Going by arrival would let a delayed retry undo a correction. A number that's too high by mistake can't be taken back, so every later revision has to top it, and nothing tops 9223372036854775807.
+- **What happens to a rejected line?** It's held, with the accountant's reason, until someone releases it or its amount changes. Sending it straight back would only get it rejected again.
+- **Should a rejection outlast a change to its amount?** It doesn't. A correction of one play, or a match that adds one to the track, sends the whole line again. If that came while the batch was out, the line is never listed as held. The alternative is to hold it until it's released.
+- **May the accountants take just half of a mended match?** Yes. If they accept the new track's line and reject the old one's reversal, they have booked the money twice, and the reversal is held. The alternative is to accept or reject the two together.
+- **Can a report have over 100,000 lines?** No, and it can't be sent in parts, since a second part would replace the first. A higher limit needs more memory and a longer wait for other clients.
+- **What happens when the books fill the memory?** Nothing expires, so in the end changes are refused, including COLLECT and ACK, until the server is restarted with more. The alternatives are to keep old months on disk, or to refuse reports sooner.
+- **Should the server start if its books are missing?** Unless `DATA_THERE=1` is set, it logs a warning and starts again from batch 1, a number that the accountants have already booked. The alternative is a flag for the first start.
 - **Which totals does an acknowledgment give?** Those of the whole batch, including the lines that it rejects.
 - **Are services added together?** No. Each one pays separately, so a difference is queued by service as well as by track, territory and month.
-- **Who may connect?** Anyone on the server's own machine, and nobody else. There's no sign-in, so any client can report, match and acknowledge.
+- **Who may connect?** Anyone on the server's own machine, and nobody else. There's no sign-in, so any client can report, match and acknowledge, and any user of the machine can read the books that way.
 
 ## Rules that must always hold
 1. A sealed batch never changes.

@@ -4,7 +4,7 @@ A TCP server for a music distributor. It takes streaming services' monthly play 
     stet build
     tmp/main --port 7000 --data data
 
-It listens on 127.0.0.1 only, and has no sign-in. NOTES.md lists what was decided where SPEC.md is silent.
+It listens on 127.0.0.1 only, and has no sign-in. After the first start, set `DATA_THERE=1`, so that it refuses to start if its books are missing. NOTES.md lists what was decided where SPEC.md is silent.
 
 ## A session
 Connect with any line client, such as `nc 127.0.0.1 7000`. The replies are indented here.
@@ -79,7 +79,7 @@ A month is written `2026-11`, and a territory is two capital letters. A service 
 | `no_such_batch`, `no_such_line`, `no_such_track`, `not_rejected` | The request names something that isn't there. |
 | `malformed n` | Line n of the request can't be read, or is over a limit. The connection closes. |
 | `busy` | There's no room for the connection, or the report waited a minute behind eight others. The connection closes. |
-| `not_saved`, `maybe_saved` | The disk failed, or it or the memory is full. |
+| `not_saved`, `maybe_saved` | The disk failed, it or the memory is full, or the server is stopping. |
 
 A refused request changes nothing. After `maybe_saved` or a lost reply, send the request again. A batch can be collected more than once, so the accounting client has to book each batch number only once.
 
@@ -100,16 +100,16 @@ Of each command:
 - **TRACK and MATCH:** Afterwards, no line of that track, or of that service's name, still waits for a match. A match is taken exactly when its track is in the catalog, and applies to just that service and name. Neither these, nor REPORT or RELEASE, change what's sealed or accepted.
 - **COLLECT:** It gives the open batch if there is one, and otherwise seals one exactly when a line is pending. Each line is a pending one, and is exactly what's reported less what has been accepted. A batch that isn't full leaves no line pending, and a full one leaves the rest as they were. That the oldest go first is only tested.
 - **ACK:** A batch's first acknowledgment is taken exactly when its count and totals match and its rejected lines exist. It accepts just the other lines, and the reply has their count and totals. A refused or repeated one changes nothing. That the rejected lines are then held, and that an identical repeat gets `OK`, are only tested.
-- **HELD and RELEASE:** Each line that's listed is held, with that amount and cause, and a first page that isn't full has them all. That longer lists miss none is only tested. A release is taken exactly when the line is held as rejected, and makes just that line pending.
+- **HELD and RELEASE:** Each line that's listed is held, with that amount and cause, and a first page that isn't full has them all. That longer lists miss none, and that no line is listed twice, are only tested. A release is taken exactly when the line is held as rejected, and makes just that line pending.
 - **TOTALS:** Each number is the sum of the stored lines of that kind, for the one report or for all. Accepted, pending and held add up to what's reported.
 - COLLECT and ACK never panic over the state of a line or a batch, which would block the feed. That leaves out the store's checks on itself, and an overflow. That the limits on a report prevent one is only tested.
 
 Some of these are also checked on every change, before it's saved: that batches and acknowledgments never change and have the same totals, that a revision never goes back, that the lines add up to the figures, and that a batch has only tracks from the catalog. Nothing checks the rest of invariants.stet as the server runs.
 
-The rest is only tested: reading requests, passing them to the commands and writing replies, the counts that REPORT, TRACK and MATCH return, the time limits and `ERR busy`, running out of memory, clients that act at once, and that what was confirmed survives a crash, a power loss or a full disk. src/model.tests compares random histories with a slow model, test/run.stet takes the most clients and the largest reports through the built server, and test/memory.stet runs it out of memory.
+The rest is only tested: reading requests, passing them to the commands and writing replies, the counts that REPORT, TRACK and MATCH return, that REPORT and MATCH leave a rejected line held if its amount stays the same, the time limits and `ERR busy`, running out of memory, clients that act at once, and that what was confirmed survives a crash, a power loss or a full disk. src/model.tests compares random histories with a slow model, test/run.stet takes the most clients and the largest reports through the built server, and test/memory.stet runs it out of memory.
 
 ## Size
-The books are kept in memory as well as on disk, and nothing expires. Half a million lines take about 250 MB. A report is saved as one change, which other changes wait for. A full one takes one to three seconds, or about ten if it renames every line with the longest names. While it's saved it needs about 200 MB more, or 650 MB in that worst case. The server uses up to three quarters of `STET_MEMORY`, or of the machine's memory, and refuses a change that doesn't fit.
+The books are kept in memory as well as on disk, and nothing expires. Half a million lines take about 250 MB. A report is saved as one change, which other changes wait for. A full one takes one to three seconds, or about ten if it renames every line with the longest names. While it's saved it needs about 200 MB more, or 650 MB in that worst case. The server uses up to three quarters of `STET_MEMORY`, or of the machine's memory, and refuses a change that doesn't fit. Give it at least 128 MB, or full books may leave no room for a long reply.
 
 ## The code
 - **main.stet** opens the store and listens. **talk.stet** handles a connection, with **protocol.stet** and **replies.stet** for the text.
