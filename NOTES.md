@@ -1,18 +1,7 @@
 # Notes
 
 ## Open questions
-SPEC.md is silent on these. Each says what the program does until the owner decides.
-
-- **Which report is the latest?** The sender numbers the revisions of a service's report for a month, and the highest wins. Going by arrival would let a delayed retry undo a correction. A number that's too high by mistake can't be taken back, so every later revision has to top it, and nothing tops 9223372036854775807.
-- **What happens to a rejected line?** It's held, with the accountant's reason, until someone releases it or its amount changes. Sending it straight back would only get it rejected again.
-- **Should a rejection outlast a change to its amount?** It doesn't. A correction of one play, or a match that adds one to the track, sends the whole line again. If that came while the batch was out, the line is never listed as held. The alternative is to hold it until it's released.
-- **May the accountants take just half of a mended match?** Yes. If they accept the new track's line and reject the old one's reversal, they have booked the money twice, and the reversal is held. The alternative is to accept or reject the two together.
-- **Can a report have over 100,000 lines?** No, and it can't be sent in parts, since a second part would replace the first. A higher limit needs more memory and a longer wait for other clients.
-- **What happens when the books fill the memory?** Nothing expires, so in the end changes are refused, including COLLECT and ACK, until the server is restarted with more. The alternatives are to keep old months on disk, or to refuse reports sooner.
-- **Should the server start if its books are missing?** Unless `DATA_THERE=1` is set, it logs a warning and starts again from batch 1, a number that the accountants have already booked. The alternative is a flag for the first start.
-- **Which totals does an acknowledgment give?** Those of the whole batch, including the lines that it rejects.
-- **Are services added together?** No. Each one pays separately, so a difference is queued by service as well as by track, territory and month.
-- **Who may connect?** Anyone on the server's own machine, and nobody else. There's no sign-in, so any client can report, match and acknowledge, and any user of the machine can read the books that way.
+- **Should an approval cover lines that weren't in the preview?** It does, since it names only a revision. A TRACK, MATCH, RELEASE or ACK between PREVIEW and APPROVE can change the stopped lines without a new revision, and a MATCH can do so by any amount. The alternative is for APPROVE to repeat the preview's totals, as ACK does a batch's.
 
 ## Rules that must always hold
 1. A sealed batch never changes.
@@ -21,7 +10,9 @@ SPEC.md is silent on these. Each says what the program does until the owner deci
 4. An acknowledgment with the wrong totals is refused, and no line is accepted twice.
 5. A line for an unrecognized track stays out of every batch until someone supplies a match.
 6. An adjustment is always to what the accountants have accepted, and never to a line that they rejected or may yet reject.
-7. Whatever the server has confirmed survives a crash.
+7. Whatever the server has confirmed survives a crash. That includes a limit, a stop, an approval and a report's movement.
+8. Once a report is stopped, none of its lines enters a new batch until someone approves its latest revision.
+9. Stopping and approving change no amount, so rule 3 holds through both.
 
 ## Other rules
 - A report's lines for the same name and territory are added together. Their order doesn't matter, and a line that's left out counts as zero.
@@ -33,3 +24,26 @@ SPEC.md is silent on these. Each says what the program does until the owner deci
 - The lines of a batch that hasn't been acknowledged count as pending.
 - A rejection holds just the amount that was rejected. If corrections bring that amount back before another is sealed, it's held again.
 - A connection is closed after a minute of silence, or if a request takes five minutes to arrive. A request that's cut off changes nothing.
+
+### Large corrections
+- A service may have a limit, of 0 cents or more. It has none until one is set. Changing or removing it never stops or clears a report, or changes its movement.
+- A report's movement starts at 0. While its service has a limit, every revision but the first one received adds how far the cents differ from the revision before, for each track and territory, ignoring sign. So a correction and its undoing both count.
+- For the movement, names that now mean one track are added together first, and an unrecognized name is a track of its own. Plays don't count, and neither does a MATCH.
+- A revision that adds to the movement and leaves it over the limit stops the report. It's still taken as the latest, as are later ones.
+- While a report is stopped, each of its unsent lines that would be pending is held as stopped, whichever revision it came from. So is a line that TRACK, MATCH or RELEASE frees. Being unmatched or rejected comes before being stopped, and a batch that's already out isn't affected.
+- Only an approval of the latest revision clears a report. It makes the stopped lines pending and sets the movement to 0, and leaves unmatched and rejected lines held. There's no declining: a wrong revision stays stopped while the service corrects it.
+- Books from before there were limits open with none, and with every report clear at movement 0.
+
+### Decided by the owner
+SPEC.md is silent on these ten, and the owner has settled them.
+
+- **The highest revision is the latest.** The sender numbers the revisions of a service's report for a month. Going by arrival would let a delayed retry undo a correction. A number that's too high by mistake can't be taken back, so every later revision has to top it, and nothing tops 9223372036854775807.
+- **A rejected line is held,** with the accountant's reason, until someone releases it or its amount changes. Sending it straight back would only get it rejected again.
+- **A rejection doesn't outlast a change to its amount.** A correction of one play, or a match that adds one to the track, frees the whole line. If that came while the batch was out, the line is never listed as rejected.
+- **The accountants may take just half of a mended match.** If they accept the new track's line and reject the old one's reversal, they have booked the money twice, and the reversal is held.
+- **A report can't have over 100,000 lines,** and it can't be sent in parts, since a second part would replace the first.
+- **Nothing expires.** When the books fill the memory, changes are refused, including COLLECT and ACK, until the server is restarted with more.
+- **The server starts if its books are missing,** unless `DATA_THERE=1` is set. It logs a warning and starts again from batch 1, a number that the accountants have already booked.
+- **An acknowledgment gives the totals of the whole batch,** including the lines that it rejects.
+- **Services aren't added together.** Each one pays separately, so a difference is queued by service as well as by track, territory and month.
+- **Anyone on the server's own machine may connect,** and nobody else. There's no sign-in, so any client can report, match, acknowledge, set a limit and approve, and any user of the machine can read the books that way.
