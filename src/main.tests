@@ -190,6 +190,16 @@ test "the totals follow each line from pending to accepted or held" {
   })
 }
 
+test "a service's limit can be set, changed and removed, even before its first report" {
+  with_server(() => {
+    expect send("owner", "LIMIT tide\nLIMIT tide none") == "OK none\nOK"
+    for limit in ["100", "0", "9223372036854775807", "none"] {
+      expect send("owner", "LIMIT tide {limit}") == "OK"
+      expect send("owner", "LIMIT tide\nLIMIT wave") == "OK {limit}\nOK none"
+    }
+  })
+}
+
 test "a request whose last line is cut off changes nothing" {
   with_server(() => {
     for request in ["TRACK A", "REPORT 2026-11 tide 1\nUS 1 1 A\nEND 1 1 1"] {

@@ -3,6 +3,7 @@ import ./amounts { Amount, ControlTotals }
 import ./batches { BatchId, LineNumber }
 import ./names { Item, Month, Reason, ReportId, Service, Territory, TrackId, TrackName }
 import ./reports { Cents, Plays, Revision }
+import ./state { Limit }
 
 pub type Command =
   | add_track(TrackId)
@@ -14,6 +15,8 @@ pub type Command =
   | held(after: Item?)
   | release(Item)
   | totals(only: ReportId?)
+  | limit(Service)
+  | set_limit(Service, Limit?)
 
 pub fn parse_command(line: Str) -> Command? {
   match line.split(' ').list()[..] {
@@ -35,6 +38,10 @@ pub fn parse_command(line: Str) -> Command? {
     ["RELEASE", ..] => :release(try parse_item(try after_words(line, 1)))
     ["TOTALS"] => :totals(none)
     ["TOTALS", month, service] => :totals(try parse_report_id(month, service))
+    ["LIMIT", service] => :limit(try Service.of(service))
+    ["LIMIT", service, "none"] => :set_limit(try Service.of(service), none)
+    ["LIMIT", service, cents] =>
+      :set_limit(try Service.of(service), try Limit.of(try cents.to_int()))
     else => none
   }
 }

@@ -56,6 +56,12 @@ test "a malformed command is refused" {
     "HELD 2026-11 tide US",
     "RELEASE",
     "TOTALS 2026-11",
+    "LIMIT",
+    "LIMIT Tide 1",
+    "LIMIT tide -1",
+    "LIMIT tide 1.5",
+    "LIMIT tide None",
+    "LIMIT tide 1 2",
   )
   expect parse_command(line) is none
 }

@@ -13,6 +13,9 @@ pub data Track {}
 pub data Match { track: TrackId }
 pub data Latest { revision: Revision }
 
+// How many cents of movement a service's report may have before it's stopped.
+pub type Limit = Int where it >= 0
+
 // A figure from one of the latest reports. Its key has the report's name for the track, and the key
 // of the position that it counts toward has the track which that name stands for.
 pub data Figure { amount: Amount, position: Item }
@@ -49,6 +52,7 @@ pub type State {
   pub positions: store.Table<Item, Position, store.InMemory, PositionIndexes> = store.Table(),
   pub batches: store.Table<BatchId, Batch> = store.Table(),
   pub acknowledgments: store.Table<BatchId, Acknowledgment> = store.Table(),
+  pub limits: store.Table<Service, Limit> = store.Table(),
 }
 
 pub State is store.Tables

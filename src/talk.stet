@@ -20,6 +20,7 @@ import ./refusals { Refusal }
 import ./replies
 import ./reports { Report }
 import ./state { State, database }
+import ./stops
 import ./totals as books
 
 const max_line_size = 512
@@ -100,6 +101,14 @@ fn respond(edit connection: Connection) -> Text {
       replies.sums(
         cores.compute(() => books.add_up(state, only)) else fail listener.EndReason.aborted
       )
+    }
+    :limit(service) => {
+      cents = database.state().limits.get(service) else return "OK none"
+      "OK {cents}"
+    }
+    :set_limit(service, limit) => {
+      save(state => stops.set_limit(edit state, service, limit))
+      "OK"
     }
   }
 }
