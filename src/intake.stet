@@ -7,7 +7,8 @@ import ./names { Item }
 import ./positions { Position }
 import ./refusals { Refusal }
 import ./reports { Report }
-import ./state { Figure, Latest, State, stays_balanced }
+import ./state { Figure, State, stays_balanced }
+import ./stops
 
 // Makes this the latest report for its month and service, and returns how many figures changed.
 pub fn submit(edit state: State, report: Report, totals: ControlTotals) -> Size fails Refusal {
@@ -53,7 +54,7 @@ pub fn submit(edit state: State, report: Report, totals: ControlTotals) -> Size 
     return 0
   }
 
-  state.reports.put(header.id, Latest { revision: header.revision })
+  stops.record_revision(edit state, report, changed)
   for done, item in changed {
     invariant every other: Item {
       state.reported(other)
@@ -103,8 +104,7 @@ pub fn set_figure(edit state: State, item: Item, amount: Amount) {
   }
 
   if amount == nothing { return }
-  (report, name, territory) = item
-  position: Item = (report, state.track_for(report.service, name), territory)
+  position = state.position_key(item)
   state.figures.insert(item, Figure { amount, position })
   adjust(edit state, position, amount)
 }

@@ -200,6 +200,22 @@ test "a service's limit can be set, changed and removed, even before its first r
   })
 }
 
+test "reports are listed by month and then service, after the one that's named" {
+  with_server(() => {
+    expect send("owner", "REPORTS\nLIMIT tide 100") == "END 0\nOK"
+    for id in ["2026-12 a", "2026-11 wave", "2026-11 tide-2", "2026-11 tide"] {
+      expect send("service", "REPORT {id} 3\nEND 0 0 0") == "OK 0"
+    }
+
+    expect send("service", "REPORT 2026-11 tide 7\nUS 1 -5 A\nEND 1 1 -5") == "OK 1"
+    rest = "2026-11 tide-2 3 0 CLEAR\n2026-11 wave 3 0 CLEAR\n2026-12 a 3 0 CLEAR"
+    expect send("owner", "REPORTS") == "2026-11 tide 7 5 CLEAR\n{rest}\nEND 4"
+    expect send("owner", "REPORTS 2026-11 tide") == "{rest}\nEND 3"
+    expect send("owner", "REPORTS 2026-11 zzz") == "2026-12 a 3 0 CLEAR\nEND 1"
+    expect send("owner", "REPORTS 2026-12 a") == "END 0"
+  })
+}
+
 test "a request whose last line is cut off changes nothing" {
   with_server(() => {
     for request in ["TRACK A", "REPORT 2026-11 tide 1\nUS 1 1 A\nEND 1 1 1"] {

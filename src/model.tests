@@ -10,7 +10,8 @@ import ./helpers { is_allowed }
 import ./intake
 import ./names { Item, Reason, ReportId, Service, Territory, TrackId, TrackName }
 import ./reports { Header, Line, Report }
-import ./state { State }
+import ./state { Latest, Limit, State }
+import ./stops
 import ./totals { Sum, Totals }
 
 // The world is small, so that steps often meet the same line.
@@ -24,6 +25,7 @@ const track_ids: List<TrackId> = ["A", "B"]
 const track_names: List<TrackName> = ["A", "B", "Song"]
 const territories: List<Territory> = ["DE", "US"]
 const reasons: List<Reason> = ["disputed", "no contract"]
+const limits: List<Limit?> = [none, 0, 1, 3]
 const batch_size = 3
 const page_size = 2
 
@@ -37,6 +39,8 @@ type Model {
   open: List<Entry> = [],
   booked: List<Entry> = [],
   rejected: Map<Item, (Amount, Reason)> = Map(),
+  limits: Map<Service, Int> = Map(),
+  movements: Map<ReportId, Int> = Map(),
 }
 
 fn every_item() -> List<Item> {
@@ -132,8 +136,24 @@ fn send_report(edit state: State, edit model: Model) {
     expect intake.submit(edit state, report, totals) fails :conflict
   } else {
     expect intake.submit(edit state, report, totals) == changed
+    before = model.reported()
     model.latest[id] = (revision, lines)
+    if latest > 0 { model.add_movement(id, before) }
   }
+}
+
+fn Model.add_movement(edit self, id: ReportId, before: [Entry]) {
+  if not @limits.has(id.service) { return }
+  after = @reported()
+  added = every_item().sum(it => (total_for(after, it).cents - total_for(before, it).cents).abs())
+  @movements[id] = (@movements.get(id) else 0) + added
+}
+
+fn set_limit(edit state: State, edit model: Model) {
+  (service, limit) = (sim.one_of(report_ids).service, sim.one_of(limits))
+  stops.set_limit(edit state, service, limit)
+  _ = model.limits.swap_remove(service)
+  if limit is some(cents) { model.limits[service] = cents }
 }
 
 fn add_track(edit state: State, edit model: Model) {
@@ -236,6 +256,17 @@ fn expect_agreement(state: State, model: Model) {
   expect held.page(state, none) == held_lines
   expect all_pages(state) == held_lines
 
+  listed = report_ids.filter_map(id => {
+    (
+      id,
+      Latest { revision: (try model.latest.get(id)).0, movement: model.movements.get(id) else 0 },
+    )
+  })
+
+  first_page = stops.page(state, none, page_size)
+  expect first_page == listed.first_items(page_size)
+  expect first_page + stops.page(state, first_page.last()?.0, page_size) == listed
+
   reported = model.reported()
   pending = model.open + unsent.filter(entry => not model.is_held(entry))
   waiting = unsent.filter(entry => model.is_held(entry))
@@ -255,12 +286,13 @@ test "the server agrees with the model, and in the end the accountants have the 
     var state = State {}, model = Model {}
     for _ in 0..80 {
       before = copy state
-      match Sim.below(12) {
+      match Sim.below(13) {
         0..=3 => send_report(edit state, edit model)
         4..=6 => collect(edit state, edit model)
         7..=8 => acknowledge(edit state, edit model)
         9 => add_track(edit state, edit model)
         10 => match_name(edit state, edit model)
+        11 => set_limit(edit state, edit model)
         else => release(edit state, edit model, () => Sim.below(4) > 0)
       }
 

@@ -17,6 +17,7 @@ pub type Command =
   | totals(only: ReportId?)
   | limit(Service)
   | set_limit(Service, Limit?)
+  | reports(after: ReportId?)
 
 pub fn parse_command(line: Str) -> Command? {
   match line.split(' ').list()[..] {
@@ -42,6 +43,8 @@ pub fn parse_command(line: Str) -> Command? {
     ["LIMIT", service, "none"] => :set_limit(try Service.of(service), none)
     ["LIMIT", service, cents] =>
       :set_limit(try Service.of(service), try Limit.of(try cents.to_int()))
+    ["REPORTS"] => :reports(none)
+    ["REPORTS", month, service] => :reports(try parse_report_id(month, service))
     else => none
   }
 }

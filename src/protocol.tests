@@ -62,6 +62,8 @@ test "a malformed command is refused" {
     "LIMIT tide 1.5",
     "LIMIT tide None",
     "LIMIT tide 1 2",
+    "REPORTS 2026-11",
+    "REPORTS tide 2026-11",
   )
   expect parse_command(line) is none
 }

@@ -2,7 +2,8 @@
 import ./amounts { Amount, ControlTotals }
 import ./batches { Batch, BatchId }
 import ./held { HeldLine }
-import ./names { Item }
+import ./names { Item, ReportId }
+import ./state { Latest }
 import ./totals { Sum, Totals }
 
 pub fn batch(id: BatchId, sealed: Batch) -> Text {
@@ -21,6 +22,15 @@ pub fn held_lines(lines: [HeldLine]) -> Text {
   }
 
   reply + "END {lines.size}"
+}
+
+pub fn reports(page: [(ReportId, Latest)]) -> Text {
+  var reply = ""
+  for (id, latest) in page {
+    reply.add("{id.month} {id.service} {latest.revision} {latest.movement} CLEAR\n")
+  }
+
+  reply + "END {page.size}"
 }
 
 pub fn sums(books: Totals) -> Text {

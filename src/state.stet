@@ -11,7 +11,11 @@ import ./reports { Revision }
 
 pub data Track {}
 pub data Match { track: TrackId }
-pub data Latest { revision: Revision }
+
+pub data Latest {
+  revision: Revision,
+  movement: i128 = 0,  // in cents. Any number of revisions may add to it, so an Int isn't enough.
+}
 
 // How many cents of movement a service's report may have before it's stopped.
 pub type Limit = Int where it >= 0
@@ -148,6 +152,12 @@ pub fn State.reported(self, item: Item) -> Amount { @figures.get(item)?.amount e
 // A name that has no match stands for itself, whether or not it's in the catalog.
 pub fn State.track_for(self, service: Service, name: TrackName) -> TrackName {
   if @matches.get((service, name)) is some(found) { found.track } else { name }
+}
+
+// The key of the position that an item's figure counts toward.
+pub fn State.position_key(self, item: Item) -> Item {
+  (report, name, territory) = item
+  (report, @track_for(report.service, name), territory)
 }
 
 pub fn State.is_in_catalog(self, name: TrackName) -> Bool {

@@ -110,6 +110,7 @@ fn respond(edit connection: Connection) -> Text {
       save(state => stops.set_limit(edit state, service, limit))
       "OK"
     }
+    :reports(after) => replies.reports(stops.page(database.state(), after))
   }
 }
 
