@@ -9,7 +9,7 @@ import ./names { Item, Service, TrackId, TrackName }
 import ./refusals { Refusal }
 import ./state { Match, State, Track, stays_balanced }
 
-// Returns how many lines were held under this id, and are now pending.
+// Returns how many lines were held under this id, and are now pending or stopped.
 pub fn add_track(edit state: State, id: TrackId) -> Size {
   claim if is_sound(old state) { is_sound(state) }
   claim every track: TrackName {

@@ -1,4 +1,5 @@
-// The lines that wait aside, because their track is unrecognized or the accountants rejected them.
+// The lines that wait aside, because their report is stopped, their track is unrecognized or the
+// accountants rejected them.
 import ./amounts { Amount }
 import ./invariants { is_sound, leaves_sent_alone, status_of }
 import ./names { Item, Reason }
@@ -7,7 +8,7 @@ import ./state { State }
 
 pub const page_size = 1_000
 
-pub type Cause = unmatched | rejected(Reason)
+pub type Cause = stopped | unmatched | rejected(Reason)
 pub data HeldLine { item: Item, amount: Amount, cause: Cause }
 
 // Returns the next page of held lines, oldest month first.
@@ -17,7 +18,7 @@ pub fn page(state: State, after: Item?, size: Size = page_size) -> List<HeldLine
   // A first page that isn't full has every held line.
   claim if result.size < size and after is none {
     every item: Item {
-      if status_of(state, item) is :unmatched | :rejected(_) {
+      if status_of(state, item) is :stopped | :unmatched | :rejected(_) {
         any line in result { line.item == item }
       }
     }
@@ -29,6 +30,7 @@ pub fn page(state: State, after: Item?, size: Size = page_size) -> List<HeldLine
   items.map(item => {
     position = state.positions.get(item) else panic("the index has only stored positions")
     cause: Cause = match position.status() {
+      :stopped => :stopped
       :unmatched => :unmatched
       :rejected(reason) => :rejected(reason)
       :pending | :up_to_date => panic("the index has only held positions")
@@ -40,17 +42,23 @@ pub fn page(state: State, after: Item?, size: Size = page_size) -> List<HeldLine
 
 spec fn is_held(state: State, line: HeldLine) -> Bool {
   state.positions.row(line.item)?.unsent == line.amount and match line.cause {
+    :stopped => status_of(state, line.item) is :stopped
     :unmatched => status_of(state, line.item) is :unmatched
     :rejected(reason) => status_of(state, line.item) == :rejected(reason)
   }
 }
 
-// Offers a rejected line to the accountants again.
+// Offers a rejected line to the accountants again, once its report is clear.
 pub fn release(edit state: State, item: Item) fails Refusal {
   claim if is_sound(old state) { is_sound(state) }
   claim leaves_sent_alone(old state, state)
   claim succeeds == (status_of(old state, item) is :rejected(_))
-  claim if succeeds { status_of(state, item) is :pending } else { identical(state, old state) }
+  claim if succeeds {
+    status_of(state, item) == (old state).positions.row(item)?.free_status()
+  } else {
+    identical(state, old state)
+  }
+
   claim state.positions.differs_only_at(old state.positions, item)
   claim identical(state.figures, old state.figures)
 

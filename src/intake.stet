@@ -110,8 +110,9 @@ pub fn set_figure(edit state: State, item: Item, amount: Amount) {
 }
 
 fn adjust(edit state: State, key: Item, change: Amount) {
-  (_, track, _) = key
-  var position = state.positions.get(key) else Position(state.is_in_catalog(track))
+  (report, track, _) = key
+  var position =
+    state.positions.get(key) else Position(state.is_in_catalog(track), state.is_stopped(report))
   position.adjust(change)
   state.save_position(key, position)
 }

@@ -216,6 +216,23 @@ test "reports are listed by month and then service, after the one that's named" 
   })
 }
 
+test "a large correction is held until its latest revision is approved" {
+  with_server(() => {
+    send_first_report()
+    expect send("owner", "LIMIT tide 5\nAPPROVE 2026-11 tide 1") == "OK\nERR not_stopped"
+    expect send("service", "REPORT 2026-11 tide 2\nUS 9 9 A\nEND 1 9 9") == "OK 3 STOPPED"
+    expect send("accountant", "COLLECT") == "EMPTY"
+    expect send("owner", "HELD") == "STOPPED 2026-11 tide US 9 9 A\nEND 1"
+    expect send("owner", "REPORTS") == "2026-11 tide 2 8 STOPPED\nEND 1"
+
+    expect send("owner", "APPROVE 2026-11 wave 2") == "ERR not_stopped"
+    expect send("owner", "APPROVE 2026-11 tide 1") == "ERR wrong_revision"
+    expect send("owner", "APPROVE 2026-11 tide 2") == "OK 1"
+    expect send("service", "REPORT 2026-11 tide 2\nUS 9 9 A\nEND 1 9 9") == "OK 0"
+    expect send("accountant", "COLLECT") == "BATCH 1\n1 2026-11 tide US 9 9 A\nEND 1 9 9"
+  })
+}
+
 test "a request whose last line is cut off changes nothing" {
   with_server(() => {
     for request in ["TRACK A", "REPORT 2026-11 tide 1\nUS 1 1 A\nEND 1 1 1"] {

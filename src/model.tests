@@ -41,6 +41,7 @@ type Model {
   rejected: Map<Item, (Amount, Reason)> = Map(),
   limits: Map<Service, Int> = Map(),
   movements: Map<ReportId, Int> = Map(),
+  stopped: Set<ReportId> = Set(),
 }
 
 fn every_item() -> List<Item> {
@@ -91,8 +92,11 @@ fn Model.unsent(self) -> List<Entry> {
 fn Model.cause(self, entry: Entry) -> held.Cause? {
   (item, amount) = entry
   if not @catalog.has(item.1) { return :unmatched }
-  (rejected, reason) = try @rejected.get(item)
-  if rejected == amount { :rejected(reason) } else { none }
+  if @rejected.get(item) is some((rejected, reason)) and rejected == amount {
+    return :rejected(reason)
+  }
+
+  if @stopped.has(item.0) { :stopped } else { none }
 }
 
 fn Model.is_held(self, entry: Entry) -> Bool { @cause(entry) is not none }
@@ -143,10 +147,27 @@ fn send_report(edit state: State, edit model: Model) {
 }
 
 fn Model.add_movement(edit self, id: ReportId, before: [Entry]) {
-  if not @limits.has(id.service) { return }
+  limit = @limits.get(id.service) else return
   after = @reported()
   added = every_item().sum(it => (total_for(after, it).cents - total_for(before, it).cents).abs())
   @movements[id] = (@movements.get(id) else 0) + added
+  if added > 0 and (@movements.get(id) else 0) > limit { @stopped.add(id) }
+}
+
+// Names the latest revision, or one that's `offset` away from it.
+fn approve(edit state: State, edit model: Model, id: ReportId, offset: Int = 0) {
+  latest = model.latest.get(id)?.0 else 0
+  header = Header { id, revision: max(1, latest + offset) }
+  if not model.stopped.has(id) {
+    expect stops.approve(edit state, header) fails :not_stopped
+  } else if header.revision != latest {
+    expect stops.approve(edit state, header) fails :wrong_revision
+  } else {
+    freed = model.unsent().count(entry => entry.0.0 == id and model.cause(entry) == :stopped)
+    expect stops.approve(edit state, header) == freed
+    _ = model.stopped.swap_remove(id)
+    model.movements[id] = 0
+  }
 }
 
 fn set_limit(edit state: State, edit model: Model) {
@@ -259,7 +280,11 @@ fn expect_agreement(state: State, model: Model) {
   listed = report_ids.filter_map(id => {
     (
       id,
-      Latest { revision: (try model.latest.get(id)).0, movement: model.movements.get(id) else 0 },
+      Latest {
+        revision: (try model.latest.get(id)).0,
+        movement: model.movements.get(id) else 0,
+        is_stopped: model.stopped.has(id),
+      },
     )
   })
 
@@ -284,15 +309,17 @@ fn expect_agreement(state: State, model: Model) {
 test "the server agrees with the model, and in the end the accountants have the latest reports" {
   simulate(() => {
     var state = State {}, model = Model {}
-    for _ in 0..80 {
+    for _ in 0..100 {
       before = copy state
-      match Sim.below(13) {
+      match Sim.below(15) {
         0..=3 => send_report(edit state, edit model)
         4..=6 => collect(edit state, edit model)
         7..=8 => acknowledge(edit state, edit model)
         9 => add_track(edit state, edit model)
         10 => match_name(edit state, edit model)
         11 => set_limit(edit state, edit model)
+        12..=13 =>
+          approve(edit state, edit model, sim.one_of(report_ids), sim.one_of([0, 0, -1, 1]))
         else => release(edit state, edit model, () => Sim.below(4) > 0)
       }
 
@@ -302,6 +329,7 @@ test "the server agrees with the model, and in the end the accountants have the 
 
     acknowledge(edit state, edit model)
     release(edit state, edit model, () => true)
+    for id in report_ids { approve(edit state, edit model, id) }
     for _ in 0..every_item().size.ceil_div(batch_size) {
       collect(edit state, edit model)
       acknowledge(edit state, edit model, may_reject: false)

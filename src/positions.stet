@@ -5,7 +5,7 @@ import ./amounts { Amount, nothing }
 import ./names { Reason }
 
 // What happens next to the part of a figure that isn't in any batch.
-pub type Status = up_to_date | pending | unmatched | rejected(Reason)
+pub type Status = up_to_date | pending | stopped | unmatched | rejected(Reason)
 
 data Rejection { amount: Amount, reason: Reason }
 
@@ -16,6 +16,7 @@ pub type Position {
   pub readonly sealed: Amount = nothing,  // in the batch that's waiting to be acknowledged
   pub readonly unsent: Amount = nothing,  // pending or held, as `status` says
   rejection: Rejection? = none,           // of the last line that was sealed
+  pub readonly is_stopped: Bool = false,  // as its report is, so that the indexes can tell
 }
   // Every play and every cent is in exactly one place.
   claim @accepted.plays + @sealed.plays + @unsent.plays == @reported.plays
@@ -26,22 +27,30 @@ pub type Position {
 
 pub Position is store.Row
 
-pub fn Position.new(is_recognized: Bool) -> Position { Position { is_recognized } }
+pub fn Position.new(is_recognized: Bool, is_stopped: Bool = false) -> Position {
+  Position { is_recognized, is_stopped }
+}
 
 pub fn Position.status(self) -> Status {
   claim (result is :up_to_date) == (@unsent == nothing)
   claim (result is :unmatched) == (@unsent != nothing and not @is_recognized)
+  claim if @is_stopped { result is not :pending } else { result is not :stopped }
 
   if @unsent == nothing { return :up_to_date }
   if not @is_recognized { return :unmatched }
 
   // A rejection holds just the amount that was rejected, so a corrected one is offered again.
   if @rejection is some(last) and last.amount == @unsent { return :rejected(last.reason) }
-  :pending
+  if @is_stopped { :stopped } else { :pending }
+}
+
+// The status of a line that nothing but its report could hold back.
+pub spec fn Position.free_status(self) -> Status {
+  if @is_stopped { :stopped } else { :pending }
 }
 
 // True if it has nothing worth storing.
-pub fn Position.is_blank(self) -> Bool { self == Position(@is_recognized) }
+pub fn Position.is_blank(self) -> Bool { self == Position(@is_recognized, @is_stopped) }
 
 // Queues a change in what's reported. It's netted against whatever is still unsent.
 pub fn Position.adjust(edit self, change: Amount) {
@@ -50,7 +59,7 @@ pub fn Position.adjust(edit self, change: Amount) {
 
   // A correction to a rejected line isn't held back with it.
   claim if old @status() is :rejected(_) and change != nothing {
-    @status() is :pending | :up_to_date
+    @status() == @free_status() or @status() is :up_to_date
   }
 
   @reported = @reported.plus(change)
@@ -58,6 +67,8 @@ pub fn Position.adjust(edit self, change: Amount) {
 }
 
 pub fn Position.recognize(edit self) { @is_recognized = true }
+
+pub fn Position.set_stopped(edit self, is_stopped: Bool) { @is_stopped = is_stopped }
 
 // Returns the amount for a batch's line.
 pub fn Position.seal(edit self) -> Amount {
@@ -97,7 +108,7 @@ pub fn Position.reject(edit self, amount: Amount, reason: Reason) {
 // Lets a rejected amount into a later batch. Returns false if there isn't one.
 pub fn Position.release(edit self) -> Bool {
   claim result == (old @status() is :rejected(_))
-  claim if result { @status() is :pending } else { self == old self }
+  claim if result { @status() == @free_status() } else { self == old self }
   claim @accepted == old @accepted and @sealed == old @sealed and @unsent == old @unsent
 
   if @status() is not :rejected(_) { return false }

@@ -18,6 +18,7 @@ pub type Command =
   | limit(Service)
   | set_limit(Service, Limit?)
   | reports(after: ReportId?)
+  | approve(reports.Header)
 
 pub fn parse_command(line: Str) -> Command? {
   match line.split(' ').list()[..] {
@@ -27,10 +28,7 @@ pub fn parse_command(line: Str) -> Command? {
       try TrackName.of(try after_words(line, 3)),
       try TrackId.of(track),
     )
-    ["REPORT", month, service, revision] => :report(reports.Header {
-      id: try parse_report_id(month, service),
-      revision: try Revision.of(try revision.to_int()),
-    })
+    ["REPORT", month, service, revision] => :report(try parse_header(month, service, revision))
     ["COLLECT"] => :collect
     ["BATCH", id] => :batch(try BatchId.of(try id.to_int()))
     ["ACK", id] => :acknowledge(try BatchId.of(try id.to_int()))
@@ -45,6 +43,7 @@ pub fn parse_command(line: Str) -> Command? {
       :set_limit(try Service.of(service), try Limit.of(try cents.to_int()))
     ["REPORTS"] => :reports(none)
     ["REPORTS", month, service] => :reports(try parse_report_id(month, service))
+    ["APPROVE", month, service, revision] => :approve(try parse_header(month, service, revision))
     else => none
   }
 }
@@ -75,6 +74,13 @@ fn parse_item(text: Str) -> Item? {
   [month, service, territory, ..] = text.split(' ').list()[..] else return none
   track = try TrackName.of(try after_words(text, 3))
   (try parse_report_id(month, service), track, try Territory.of(territory))
+}
+
+fn parse_header(month: Str, service: Str, revision: Str) -> reports.Header? {
+  reports.Header {
+    id: try parse_report_id(month, service),
+    revision: try Revision.of(try revision.to_int()),
+  }
 }
 
 fn parse_report_id(month: Str, service: Str) -> ReportId? {

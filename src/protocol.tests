@@ -64,6 +64,8 @@ test "a malformed command is refused" {
     "LIMIT tide 1 2",
     "REPORTS 2026-11",
     "REPORTS tide 2026-11",
+    "APPROVE 2026-11 tide",
+    "APPROVE 2026-11 tide 0",
   )
   expect parse_command(line) is none
 }

@@ -16,6 +16,7 @@ pub fn held_lines(lines: [HeldLine]) -> Text {
   var reply = ""
   for line in lines {
     reply.add(match line.cause {
+      :stopped => "STOPPED {entry(line.item, line.amount)}\n"
       :unmatched => "UNMATCHED {entry(line.item, line.amount)}\n"
       :rejected(reason) => "REJECTED {entry(line.item, line.amount)} {reason}\n"
     })
@@ -27,7 +28,8 @@ pub fn held_lines(lines: [HeldLine]) -> Text {
 pub fn reports(page: [(ReportId, Latest)]) -> Text {
   var reply = ""
   for (id, latest) in page {
-    reply.add("{id.month} {id.service} {latest.revision} {latest.movement} CLEAR\n")
+    standing = if latest.is_stopped { "STOPPED" } else { "CLEAR" }
+    reply.add("{id.month} {id.service} {latest.revision} {latest.movement} {standing}\n")
   }
 
   reply + "END {page.size}"

@@ -15,6 +15,7 @@ pub data Match { track: TrackId }
 pub data Latest {
   revision: Revision,
   movement: i128 = 0,  // in cents. Any number of revisions may add to it, so an Int isn't enough.
+  is_stopped: Bool = false,
 }
 
 // How many cents of movement a service's report may have before it's stopped.
@@ -42,7 +43,7 @@ pub PositionIndexes is store.Indexes<Item, Position> {
 
     match position.status() {
       :pending => @queue.add("pending")
-      :unmatched | :rejected(_) => @queue.add("held")
+      :stopped | :unmatched | :rejected(_) => @queue.add("held")
       :up_to_date => {}
     }
   }
@@ -163,6 +164,8 @@ pub fn State.position_key(self, item: Item) -> Item {
 pub fn State.is_in_catalog(self, name: TrackName) -> Bool {
   TrackId.of(name) is some(id) and @catalog.has(id)
 }
+
+pub fn State.is_stopped(self, id: ReportId) -> Bool { @reports.get(id)?.is_stopped else false }
 
 pub fn State.save_position(edit self, item: Item, take position: Position) {
   if position.is_blank() { @positions.remove(item) } else { @positions.put(item, position) }

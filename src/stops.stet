@@ -1,6 +1,7 @@
 // Stops a report whose corrections add up to more than its service's limit, until someone approves.
 import ./names { Item, ReportId, Service }
-import ./reports { Report }
+import ./refusals { Refusal }
+import ./reports { Header, Report, Revision }
 import ./state { Latest, Limit, State }
 
 const page_size = 1_000
@@ -26,14 +27,19 @@ pub fn page(state: State, after: ReportId?, size: Size = page_size) -> List<(Rep
   walk.limit(size).to_list()
 }
 
-// Records a new revision and its movement. The stored figures have to be those of the revision
-// before it still, and `changed` lists the ones that differ.
+// Records a new revision and its movement, which may stop the report. The stored figures have to be
+// those of the revision before it still, and `changed` lists the ones that differ.
 pub fn record_revision(edit state: State, report: Report, changed: [Item]) {
   (id, revision) = (report.header.id, report.header.revision)
   var latest = state.reports.get(id) else return state.reports.insert(id, Latest { revision })
   latest.revision = revision
-  if state.limits.has(id.service) { latest.movement += movement(state, report, changed) }
-  state.reports.put(id, latest)
+  if state.limits.get(id.service) is some(limit) {
+    added = movement(state, report, changed)
+    latest.movement += added
+    if added > 0 and latest.movement > limit { latest.is_stopped = true }
+  }
+
+  save_latest(edit state, id, latest)
 }
 
 // How far the cents move, ignoring sign, once the names that mean one track are added together.
@@ -45,4 +51,40 @@ fn movement(state: State, report: Report, changed: [Item]) -> Int {
   }
 
   shifts.values().sum(cents => cents.abs())
+}
+
+// Clears a stopped report, and returns how many of its lines that makes pending.
+pub fn approve(edit state: State, header: Header) -> Size fails Refusal {
+  if stopped_revision(state, header.id) != header.revision { fail Refusal.wrong_revision }
+
+  var count: Size = 0
+  for row in state.positions.all().under(header.id) {
+    if row.read(position => position.status() is :stopped) { count += 1 }
+  }
+
+  save_latest(edit state, header.id, Latest {
+    revision: header.revision,
+    movement: 0,
+    is_stopped: false,
+  })
+
+  count
+}
+
+// The revision that's waiting to be approved.
+pub fn stopped_revision(state: State, id: ReportId) -> Revision fails Refusal {
+  latest = state.reports.get(id) else fail Refusal.not_stopped
+  if not latest.is_stopped { fail Refusal.not_stopped }
+  latest.revision
+}
+
+// A report's positions are stopped and cleared along with it.
+fn save_latest(edit state: State, id: ReportId, latest: Latest) {
+  was_stopped = state.is_stopped(id)
+  state.reports.put(id, latest)
+  if latest.is_stopped == was_stopped { return }
+
+  for item in state.positions.all().under(id).keys() {
+    _ = state.positions.update(item, position => position.set_stopped(latest.is_stopped))
+  }
 }

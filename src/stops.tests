@@ -1,5 +1,7 @@
 import ./catalog
-import ./helpers { november, send_report, state_with_tracks }
+import ./helpers {
+  acknowledge_open, amount, collect_lines, item, november, position, send_report, state_with_tracks,
+}
 
 fn state_with_limit(limit: Limit) -> State {
   var state = state_with_tracks(["A", "B"])
@@ -58,4 +60,42 @@ test "a movement can grow past the largest Int" {
   state.reports.put(november, Latest { revision: 1, movement: Int.max_value() })
   _ = send_report(edit state, 2, ["US 1 1 A"])
   expect latest(state).movement == i128(Int.max_value()) + 1
+}
+
+test "a limit of 0 lets a change of plays through, and stops one cent" {
+  var state = state_with_limit(0)
+  _ = send_report(edit state, 1, ["US 1 10 A"])
+  _ = send_report(edit state, 2, ["US 2 10 A"])
+  expect position(state, "A").status() == :pending
+
+  _ = send_report(edit state, 3, ["US 2 9 A"])
+  expect position(state, "A").status() == :stopped
+}
+
+test "neither undoing the correction nor changing the limit clears a report" {
+  var state = state_with_limit(5)
+  _ = send_report(edit state, 1, ["US 1 10 A"])
+  _ = send_report(edit state, 2, [])
+  limit: Limit? = each(none, 5, 1_000)
+  set_limit(edit state, "tide", limit)
+  _ = send_report(edit state, 3, ["US 1 10 A"])
+  expect collect_lines(edit state) == []
+
+  expect approve(edit state, Header { id: november, revision: each(2, 4) }) fails :wrong_revision
+  expect approve(edit state, Header { id: november, revision: 3 }) == 1
+  expect collect_lines(edit state) == [(item("A"), amount(1, 10))]
+}
+
+test "a line that a track or a match frees is stopped, and approval leaves other held lines alone" {
+  var state = state_with_limit(0)
+  _ = send_report(edit state, 1, ["US 1 1 A"])
+  _ = collect_lines(edit state)
+  acknowledge_open(edit state, rejected: [1])
+  _ = send_report(edit state, 2, ["US 1 1 A", "US 2 2 Song", "US 3 3 C", "US 4 4 Tune"])
+  expect catalog.match_name(edit state, "tide", "Song", "B") == 1
+  expect catalog.add_track(edit state, "C") == 1
+  expect collect_lines(edit state) == []
+
+  expect approve(edit state, Header { id: november, revision: 2 }) == 2
+  expect collect_lines(edit state) == [(item("B"), amount(2, 2)), (item("C"), amount(3, 3))]
 }

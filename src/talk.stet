@@ -111,13 +111,17 @@ fn respond(edit connection: Connection) -> Text {
       "OK"
     }
     :reports(after) => replies.reports(stops.page(database.state(), after))
+    :approve(header) => {
+      freed = save(state => stops.approve(edit state, header))
+      "OK {freed}"
+    }
   }
 }
 
 // The lines are gathered in a task of their own, so that only that task is stopped if they don't
 // fit in memory. The rest of the report is then read and dropped.
 fn receive_report(edit connection: Connection, header: reports.Header) -> Text {
-  (_, changed) = queue.Queue<ReportPart>.new(256).with_handle(
+  (_, (changed, is_stopped)) = queue.Queue<ReportPart>.new(256).with_handle(
     parts => tasks.all(
       () => {
         read_report(edit connection, part => queue.put(parts, part))
@@ -130,7 +134,7 @@ fn receive_report(edit connection: Connection, header: reports.Header) -> Text {
     )
   )
 
-  "OK {changed}"
+  if is_stopped { "OK {changed} STOPPED" } else { "OK {changed}" }
 }
 
 // `pass_on` returns false if this task has been canceled.
@@ -147,15 +151,21 @@ fn read_report(edit connection: Connection, pass_on: fn(take ReportPart) -> Bool
   if not pass_on(:end(totals)) { fail listener.EndReason.aborted }
 }
 
-// Returns how many figures changed.
-fn submit_report(header: reports.Header, next: concurrent fn() -> tasks.Next<ReportPart>) -> Size {
+// Returns how many figures changed, and whether the report was then stopped.
+fn submit_report(
+  header: reports.Header,
+  next: concurrent fn() -> tasks.Next<ReportPart>,
+) -> (Size, Bool) {
   tasks.isolated(() => {
     var report = Report(header)
     loop {
       :ok(part) = next() else fail listener.EndReason.aborted
       match part {
         :line(line) => report.add(line)
-        :end(totals) => return save(state => intake.submit(edit state, report, totals))
+        :end(totals) => return save(state => {
+          changed = intake.submit(edit state, report, totals)
+          (changed, state.is_stopped(header.id))
+        })
       }
     }
   })

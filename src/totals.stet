@@ -60,7 +60,7 @@ pub fn add_up(state: State, only: ReportId?) -> Totals {
     totals.pending.add(position.sealed)
     match position.status() {
       :pending => totals.pending.add(position.unsent)
-      :unmatched | :rejected(_) => totals.held.add(position.unsent)
+      :stopped | :unmatched | :rejected(_) => totals.held.add(position.unsent)
       :up_to_date => {}
     }
 
@@ -102,7 +102,13 @@ spec fn pending_part(position: Position) -> Total {
 }
 
 spec fn held_part(position: Position) -> Total {
-  exact(if position.status() is :unmatched | :rejected(_) { position.unsent } else { nothing })
+  exact(
+    if position.status() is :stopped | :unmatched | :rejected(_) {
+      position.unsent
+    } else {
+      nothing
+    }
+  )
 }
 
 proof fn parts_add_up(positions: SpecMap<Item, Position>, only: ReportId?) {
