@@ -224,7 +224,9 @@ test "a large correction is held until its latest revision is approved" {
     expect send("accountant", "COLLECT") == "EMPTY"
     expect send("owner", "HELD") == "STOPPED 2026-11 tide US 9 9 A\nEND 1"
     expect send("owner", "REPORTS") == "2026-11 tide 2 8 STOPPED\nEND 1"
+    expect send("owner", "PREVIEW 2026-11 tide") == "PREVIEW 2\n1 9 9 A\nEND 1 9 9"
 
+    expect send("owner", "PREVIEW 2026-11 wave") == "ERR not_stopped"
     expect send("owner", "APPROVE 2026-11 wave 2") == "ERR not_stopped"
     expect send("owner", "APPROVE 2026-11 tide 1") == "ERR wrong_revision"
     expect send("owner", "APPROVE 2026-11 tide 2") == "OK 1"

@@ -9,6 +9,7 @@ import ./held { HeldLine }
 import ./helpers { is_allowed }
 import ./intake
 import ./names { Item, Reason, ReportId, Service, Territory, TrackId, TrackName }
+import ./preview { Preview, Tally, TrackTally }
 import ./reports { Header, Line, Report }
 import ./state { Latest, Limit, State }
 import ./stops
@@ -264,6 +265,26 @@ fn all_pages(state: State) -> List<HeldLine> {
   }
 }
 
+fn expect_preview(state: State, model: Model, id: ReportId) {
+  if not model.stopped.has(id) {
+    expect preview.of_report(state, id) fails :not_stopped
+    return
+  }
+
+  stopped = model.unsent().filter(entry => entry.0.0 == id and model.cause(entry) == :stopped)
+  tracks = track_names.filter_map(track => {
+    lines = stopped.filter(entry => entry.0.1 == track)
+    if lines.is_empty() { return none }
+    TrackTally { track, tally: Tally { lines: lines.size, sum: sum_of(lines, id) } }
+  })
+
+  expect preview.of_report(state, id) == Preview {
+    revision: model.latest.get(id)?.0 else panic("a stopped report has a revision"),
+    tracks: tracks.sorted_by(entry => -entry.tally.sum.cents.abs()),
+    total: Tally { lines: stopped.size, sum: sum_of(stopped, id) },
+  }
+}
+
 fn expect_agreement(state: State, model: Model) {
   sealed =
     state.batches.all().values().map(batch => batch.lines.map(line => (line.item, line.amount)))
@@ -291,6 +312,7 @@ fn expect_agreement(state: State, model: Model) {
   first_page = stops.page(state, none, page_size)
   expect first_page == listed.first_items(page_size)
   expect first_page + stops.page(state, first_page.last()?.0, page_size) == listed
+  for id in report_ids { expect_preview(state, model, id) }
 
   reported = model.reported()
   pending = model.open + unsent.filter(entry => not model.is_held(entry))

@@ -18,6 +18,7 @@ pub type Command =
   | limit(Service)
   | set_limit(Service, Limit?)
   | reports(after: ReportId?)
+  | preview(ReportId)
   | approve(reports.Header)
 
 pub fn parse_command(line: Str) -> Command? {
@@ -43,6 +44,7 @@ pub fn parse_command(line: Str) -> Command? {
       :set_limit(try Service.of(service), try Limit.of(try cents.to_int()))
     ["REPORTS"] => :reports(none)
     ["REPORTS", month, service] => :reports(try parse_report_id(month, service))
+    ["PREVIEW", month, service] => :preview(try parse_report_id(month, service))
     ["APPROVE", month, service, revision] => :approve(try parse_header(month, service, revision))
     else => none
   }

@@ -64,6 +64,8 @@ test "a malformed command is refused" {
     "LIMIT tide 1 2",
     "REPORTS 2026-11",
     "REPORTS tide 2026-11",
+    "PREVIEW",
+    "PREVIEW 2026-11 tide 1",
     "APPROVE 2026-11 tide",
     "APPROVE 2026-11 tide 0",
   )

@@ -3,6 +3,7 @@ import ./amounts { Amount, ControlTotals }
 import ./batches { Batch, BatchId }
 import ./held { HeldLine }
 import ./names { Item, ReportId }
+import ./preview { Preview, Tally }
 import ./state { Latest }
 import ./totals { Sum, Totals }
 
@@ -34,6 +35,14 @@ pub fn reports(page: [(ReportId, Latest)]) -> Text {
 
   reply + "END {page.size}"
 }
+
+pub fn preview(shown: Preview) -> Text {
+  var reply = "PREVIEW {shown.revision}\n"
+  for line in shown.tracks { reply.add("{tally(line.tally)} {line.track}\n") }
+  reply + "END {tally(shown.total)}"
+}
+
+fn tally(stopped: Tally) -> Text { "{stopped.lines} {sum(stopped.sum)}" }
 
 pub fn sums(books: Totals) -> Text {
   "OK reported {sum(books.reported)} accepted {sum(books.accepted)} "

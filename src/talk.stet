@@ -15,6 +15,7 @@ import ./catalog
 import ./held
 import ./intake
 import ./names { Reason }
+import ./preview
 import ./protocol
 import ./refusals { Refusal }
 import ./replies
@@ -111,6 +112,13 @@ fn respond(edit connection: Connection) -> Text {
       "OK"
     }
     :reports(after) => replies.reports(stops.page(database.state(), after))
+    :preview(id) => {
+      // This reads all of a report's rows, so it takes turns too.
+      state = database.state()
+      replies.preview(
+        cores.compute(() => preview.of_report(state, id)) else fail listener.EndReason.aborted
+      )
+    }
     :approve(header) => {
       freed = save(state => stops.approve(edit state, header))
       "OK {freed}"

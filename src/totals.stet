@@ -17,7 +17,7 @@ pub data Totals {
   held: Sum = Sum {},
 }
 
-fn Sum.add(edit self, amount: Amount) {
+pub fn Sum.add(edit self, amount: Amount) {
   @plays += amount.plays
   @cents += amount.cents
 }
