@@ -4,6 +4,7 @@ import server/scenarios {
   checkpoint, close, power_loss, start, send_sigterm, set_disk_fault, stored_rows, wait,
   write_bytes,
 }
+import ./protocol
 
 with scenarios
 
@@ -452,5 +453,161 @@ test "revisions, a match and an acknowledgment that arrive at once leave the lat
 
     expect send("accountant", "COLLECT") == "BATCH 2\n1 2026-11 tide US 4 2 A\nEND 1 4 2"
     expect send("auditor", "TOTALS") == "OK reported 14 6 accepted 10 4 pending 4 2 held 0 0"
+  })
+}
+
+// ## Large corrections
+
+// Sends a revision of one of tide's reports, with the right totals.
+fn revise(revision: Int, lines: [Str], month: Str = "2026-11") -> Text {
+  var request = "REPORT {month} tide {revision}\n", plays = 0, cents = 0
+  for line in lines {
+    parsed = protocol.parse_report_line(line) else panic("a bad line")
+    request.add("{line}\n")
+    plays += parsed.plays
+    cents += parsed.cents
+  }
+
+  send("service", "{request}END {lines.size} {plays} {cents}")
+}
+
+const limited_batch: Str = """
+  BATCH 1
+  1 2026-11 tide DE 500 200 A
+  2 2026-11 tide US 1000 400 A
+  3 2026-11 tide US 250 100 B
+  END 3 1750 700
+  """
+
+// Gives tide a limit of 100, and leaves its first revision in `limited_batch`.
+fn collect_limited_report() {
+  expect send("owner", "TRACK A\nTRACK B\nLIMIT tide 100") == "OK 0\nOK 0\nOK"
+  expect revise(1, ["US 1000 400 A", "DE 500 200 A", "US 250 100 B"]) == "OK 3"
+  expect send("accountant", "COLLECT") == limited_batch
+}
+
+fn accept_limited_report() {
+  collect_limited_report()
+  expect send("accountant", "ACK 1\nEND 3 1750 700") == "OK 3 1750 700"
+}
+
+fn stop_limited_report() {
+  accept_limited_report()
+  expect revise(2, ["US 1000 400 A"]) == "OK 2 STOPPED"
+}
+
+test "a report that's cut off is stopped, and once it's mended only the real change is booked" {
+  with_server(() => {
+    stop_limited_report()
+    expect revise(2, ["US 1000 400 A"]) == "OK 0 STOPPED"
+    expect send("accountant", "COLLECT") == "EMPTY"
+    expect send("auditor", "TOTALS")
+      == "OK reported 1000 400 accepted 1750 700 pending 0 0 held -750 -300"
+    expect send("owner", "PREVIEW 2026-11 tide")
+      == "PREVIEW 2\n1 -500 -200 A\n1 -250 -100 B\nEND 2 -750 -300"
+
+    expect revise(3, ["US 1000 400 A", "DE 500 200 A", "US 260 104 B"]) == "OK 2 STOPPED"
+    expect send("owner", "REPORTS") == "2026-11 tide 3 604 STOPPED\nEND 1"
+    expect send("owner", "APPROVE 2026-11 tide 2") == "ERR wrong_revision"
+    expect send("owner", "APPROVE 2026-11 tide 3") == "OK 1"
+    expect send("owner", "APPROVE 2026-11 tide 3") == "ERR not_stopped"
+    expect send("owner", "REPORTS") == "2026-11 tide 3 0 CLEAR\nEND 1"
+    expect send("accountant", "COLLECT") == "BATCH 2\n1 2026-11 tide US 10 4 B\nEND 1 10 4"
+  })
+}
+
+test "small corrections add up, and don't cancel" {
+  with_server(() => {
+    accept_limited_report()
+    expect revise(2, ["US 1000 460 A", "DE 500 200 A", "US 250 60 B"]) == "OK 2"
+    expect send("owner", "REPORTS") == "2026-11 tide 2 100 CLEAR\nEND 1"
+    expect revise(3, ["US 1000 461 A", "DE 500 200 A", "US 250 60 B"]) == "OK 1 STOPPED"
+    expect send("owner", "REPORTS") == "2026-11 tide 3 101 STOPPED\nEND 1"
+    expect send("owner", "HELD")
+      == "STOPPED 2026-11 tide US 0 61 A\nSTOPPED 2026-11 tide US 0 -40 B\nEND 2"
+  })
+}
+
+test "a new name moves nothing if it's matched, and all of its cents twice if it isn't" {
+  with_server(() => {
+    accept_limited_report()
+    expect send("editor", "MATCH tide A Song") == "OK 0"
+    expect revise(2, ["US 1000 400 Song", "DE 500 200 Song", "US 250 100 B"]) == "OK 4"
+    expect send("owner", "REPORTS") == "2026-11 tide 2 0 CLEAR\nEND 1"
+    expect revise(3, ["US 1000 400 Song", "DE 500 200 Song", "US 250 100 Tune"]) == "OK 2 STOPPED"
+    expect send("owner", "REPORTS") == "2026-11 tide 3 200 STOPPED\nEND 1"
+    expect send("owner", "HELD")
+      == "STOPPED 2026-11 tide US -250 -100 B\nUNMATCHED 2026-11 tide US 250 100 Tune\nEND 2"
+
+    expect send("editor", "MATCH tide B Tune") == "OK 1"
+    expect send("owner", "PREVIEW 2026-11 tide") == "PREVIEW 3\nEND 0 0 0"
+    expect send("owner", "APPROVE 2026-11 tide 3") == "OK 0"
+    expect send("accountant", "COLLECT") == "EMPTY"
+  })
+}
+
+test "a batch that's out when its report is stopped is acknowledged as usual" {
+  with_server(() => {
+    collect_limited_report()
+    expect revise(2, ["US 2000 800 A", "DE 500 200 A", "US 250 100 B"]) == "OK 1 STOPPED"
+    expect send("accountant", "COLLECT") == limited_batch
+    expect send("accountant", "ACK 1\nREJECT 2 too low\nREJECT 3 no contract\nEND 3 1750 700")
+      == "OK 1 500 200"
+    expect send("owner", "HELD")
+      == "STOPPED 2026-11 tide US 2000 800 A\nREJECTED 2026-11 tide US 250 100 B no contract\nEND 2"
+
+    expect send("editor", "RELEASE 2026-11 tide US A") == "ERR not_rejected"
+    expect send("editor", "RELEASE 2026-11 tide US B") == "OK"
+    expect send("accountant", "COLLECT") == "EMPTY"
+    expect send("owner", "APPROVE 2026-11 tide 2") == "OK 2"
+  })
+}
+
+test "a stop leaves other months alone, and outlasts its limit and a crash" {
+  with_server(() => {
+    stop_limited_report()
+    expect revise(1, ["US 9000 3600 A"], month: "2026-12") == "OK 1"
+    expect send("accountant", "COLLECT")
+      == "BATCH 2\n1 2026-12 tide US 9000 3600 A\nEND 1 9000 3600"
+    expect send("owner", "LIMIT tide none") == "OK"
+
+    power_loss()
+    start([])
+    expect send("later", "LIMIT tide") == "OK none"
+    expect send("later", "REPORTS") == "2026-11 tide 2 300 STOPPED\n2026-12 tide 1 0 CLEAR\nEND 2"
+    expect send("later", "REPORTS 2026-11 tide") == "2026-12 tide 1 0 CLEAR\nEND 1"
+    expect send("later", "PREVIEW 2026-12 tide") == "ERR not_stopped"
+    expect send("later", "ACK 2\nEND 1 9000 3600\nCOLLECT") == "OK 1 9000 3600\nEMPTY"
+  })
+}
+
+test "a lowered limit stops a report only at the next revision that adds to its movement" {
+  with_server(() => {
+    accept_limited_report()
+    expect revise(2, ["US 1000 400 A", "DE 500 200 A", "US 250 160 B"]) == "OK 1"
+    expect send("owner", "LIMIT tide 10") == "OK"
+    expect revise(3, ["US 1000 400 A", "DE 500 200 A", "US 900 160 B"]) == "OK 1"
+    expect send("owner", "REPORTS") == "2026-11 tide 3 60 CLEAR\nEND 1"
+    expect revise(4, ["US 1000 400 A", "DE 500 200 A", "US 900 159 B"]) == "OK 1 STOPPED"
+    expect send("owner", "REPORTS") == "2026-11 tide 4 61 STOPPED\nEND 1"
+    expect send("owner", "LIMIT tide -1") == "ERR malformed 1"
+  })
+}
+
+test "a preview lists 1,000 tracks, and its last line covers them all" {
+  with_server(() => {
+    // These come first, since they take long enough for an idle connection to be closed.
+    tracks = List.filled_by(1_001, i => "T{i.zero_pad(4)}")
+    for id in tracks { expect send("editor", "TRACK {id}") == "OK 0" }
+    accept_limited_report()
+
+    first = tracks.map(id => "US 1 1 {id}")
+    expect revise(1, first.map(line => line[..]), month: "2026-12") == "OK 1001"
+    second = tracks.map(id => "US 2 3 {id}")
+    expect revise(2, second.map(line => line[..]), month: "2026-12") == "OK 1001 STOPPED"
+
+    listed = tracks[..1_000].map(id => "1 2 3 {id}").join("\n")
+    expect send("owner", "PREVIEW 2026-12 tide") == "PREVIEW 2\n{listed}\nEND 1001 2002 3003"
+    expect send("owner", "APPROVE 2026-12 tide 2") == "OK 1001"
   })
 }
