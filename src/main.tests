@@ -611,3 +611,92 @@ test "a preview lists 1,000 tracks, and its last line covers them all" {
     expect send("owner", "APPROVE 2026-12 tide 2") == "OK 1001"
   })
 }
+
+test "whatever fails, a confirmed limit is kept" {
+  with_server(() => {
+    expect send("owner", "LIMIT tide 100") == "OK"
+    limit: Str = each("7", "none")
+    reply = simulate(() => send("owner", "LIMIT tide {limit}"))
+    expect reply is "OK" | "" | "ERR not_saved" | "ERR maybe_saved"
+
+    power_loss()
+    start([])
+    kept = send("later", "LIMIT tide")
+    expect (kept == "OK {limit}" and reply != "ERR not_saved")
+      or (kept == "OK 100" and reply != "OK")
+  })
+}
+
+test "whatever fails, a revision is never kept without its stop, and its movement counts once" {
+  with_server(() => {
+    accept_limited_report()
+    revision = "REPORT 2026-11 tide 2\nUS 1000 400 A\nEND 1 1000 400"
+    reply = simulate(() => send("service", revision))
+    expect reply is "OK 2 STOPPED" | "" | "ERR not_saved" | "ERR maybe_saved"
+
+    power_loss()
+    start([])
+    expect send("later", "COLLECT") == "EMPTY"
+    retry = send("later", revision)
+    expect retry == "OK 0 STOPPED" or (retry == "OK 2 STOPPED" and reply != retry)
+    if reply == "ERR not_saved" { expect retry == "OK 2 STOPPED" }
+    expect send("later", "REPORTS") == "2026-11 tide 2 300 STOPPED\nEND 1"
+    expect send("later", "HELD")
+      == "STOPPED 2026-11 tide DE -500 -200 A\nSTOPPED 2026-11 tide US -250 -100 B\nEND 2"
+  })
+}
+
+test "a movement that's under the limit still counts after a power failure" {
+  with_server(() => {
+    accept_limited_report()
+    expect revise(2, ["US 1000 400 A", "DE 500 200 A"]) == "OK 1"
+
+    power_loss()
+    start([])
+    expect send("later", "REPORT 2026-11 tide 3\nUS 1000 401 A\nDE 500 200 A\nEND 2 1500 601")
+      == "OK 1 STOPPED"
+  })
+}
+
+test "whatever fails, an approval is kept whole if it was confirmed" {
+  with_server(() => {
+    stop_limited_report()
+    reply = simulate(() => send("owner", "APPROVE 2026-11 tide 2"))
+    expect reply is "OK 2" | "" | "ERR not_saved" | "ERR maybe_saved"
+
+    power_loss()
+    start([])
+    retry = send("later", "APPROVE 2026-11 tide 2")
+    expect retry == "ERR not_stopped" or (retry == "OK 2" and reply != retry)
+    if reply == "ERR not_saved" { expect retry == "OK 2" }
+    expect send("later", "REPORTS") == "2026-11 tide 2 0 CLEAR\nEND 1"
+    expect send("later", "TOTALS")
+      == "OK reported 1000 400 accepted 1750 700 pending -750 -300 held 0 0"
+  })
+}
+
+test "an approval that races with a revision and a collection never lets that revision through" {
+  with_server(() => {
+    stop_limited_report()
+    requests: List<Str> = [
+      "APPROVE 2026-11 tide 2",
+      "APPROVE 2026-11 tide 2",
+      "REPORT 2026-11 tide 3\nEND 0 0 0",
+      "COLLECT",
+    ]
+    answers =
+      simulate(only: [], () => tasks.map_index(requests.size, i => send("client-{i}", requests[i])))
+
+    approvals = answers[..2].count(answer => answer == "OK 2")
+    refusals = answers[..2].count(answer => answer is "ERR not_stopped" | "ERR wrong_revision")
+    expect approvals <= 1 and approvals + refusals == 2
+    expect answers[2] == "OK 1 STOPPED"
+
+    approved =
+      "BATCH 2\n1 2026-11 tide DE -500 -200 A\n2 2026-11 tide US -250 -100 B\nEND 2 -750 -300"
+    expect answers[3] == "EMPTY" or (answers[3] == approved and approvals == 1)
+    expect send("accountant", "COLLECT") == answers[3]
+    movement = if approvals == 1 { 400 } else { 700 }
+    expect send("owner", "REPORTS") == "2026-11 tide 3 {movement} STOPPED\nEND 1"
+  })
+}
