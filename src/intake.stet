@@ -54,7 +54,7 @@ pub fn submit(edit state: State, report: Report, totals: ControlTotals) -> Size 
     return 0
   }
 
-  stops.record_revision(edit state, report, changed)
+  revised = stops.after_revision(state, report, changed)
   for done, item in changed {
     invariant every other: Item {
       state.reported(other)
@@ -73,6 +73,8 @@ pub fn submit(edit state: State, report: Report, totals: ControlTotals) -> Size 
     set_figure(edit state, item, report.figure(item))
   }
 
+  // This comes last, since the store is slow to go over rows that a stop has just rewritten.
+  stops.save_latest(edit state, header.id, revised)
   changed.size
 }
 

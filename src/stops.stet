@@ -27,19 +27,18 @@ pub fn page(state: State, after: ReportId?, size: Size = page_size) -> List<(Rep
   walk.limit(size).to_list()
 }
 
-// Records a new revision and its movement, which may stop the report. The stored figures have to be
-// those of the revision before it still, and `changed` lists the ones that differ.
-pub fn record_revision(edit state: State, report: Report, changed: [Item]) {
+// Where a report stands once this revision replaces the stored one. `changed` lists the figures
+// that differ between them.
+pub fn after_revision(state: State, report: Report, changed: [Item]) -> Latest {
   (id, revision) = (report.header.id, report.header.revision)
-  var latest = state.reports.get(id) else return state.reports.insert(id, Latest { revision })
+  var latest = state.reports.get(id) else return Latest { revision }
   latest.revision = revision
-  if state.limits.get(id.service) is some(limit) {
-    added = movement(state, report, changed)
-    latest.movement += added
-    if added > 0 and latest.movement > limit { latest.is_stopped = true }
-  }
 
-  save_latest(edit state, id, latest)
+  limit = state.limits.get(id.service) else return latest
+  added = movement(state, report, changed)
+  latest.movement += added
+  if added > 0 and latest.movement > limit { latest.is_stopped = true }
+  latest
 }
 
 // How far the cents move, ignoring sign, once the names that mean one track are added together.
@@ -79,7 +78,7 @@ pub fn stopped_revision(state: State, id: ReportId) -> Revision fails Refusal {
 }
 
 // A report's positions are stopped and cleared along with it.
-fn save_latest(edit state: State, id: ReportId, latest: Latest) {
+pub fn save_latest(edit state: State, id: ReportId, latest: Latest) {
   was_stopped = state.is_stopped(id)
   state.reports.put(id, latest)
   if latest.is_stopped == was_stopped { return }
