@@ -37,6 +37,11 @@ pub fn Client.read_to_end(edit self) -> Text {
   }
 }
 
+pub fn Client.check_end(edit self, expected: Str) {
+  end = @read_to_end()
+  if end != expected { panic("expected {expected}, and got {end}") }
+}
+
 // Each line has the largest numbers, and each track is in 100 territories.
 pub fn report(header: Str, line_count: Int, track: fn(Int) -> Text) -> Text {
   var text = "REPORT {header}\n"
