@@ -3,8 +3,8 @@ import ./amounts { ControlTotals, nothing }
 import ./batches { Acknowledgment, Batch, BatchId, Line }
 import ./invariants {
   accepted_for, accepted_from, accepted_was_acknowledged, catalog_decides, has_sealed_just,
-  history_stays, is_known, is_sound, one_batch_is_out, sealed_for, sealed_is_in_open_batch,
-  status_of,
+  history_stays, is_known, is_sound, is_stopped, leaves_stops_alone, stops_decide, one_batch_is_out,
+  sealed_for, sealed_is_in_open_batch, status_of,
 }
 import ./names { Item }
 import ./refusals { Refusal }
@@ -17,7 +17,7 @@ import ./state { State }
 // line that it corrects was rejected in another.
 pub inline fn collect(edit state: State, max_lines: Size = batches.max_lines) -> BatchId? {
   claim if is_sound(old state) { is_sound(state) }
-  claim identical(state.figures, old state.figures)
+  claim identical(state.figures, old state.figures) and leaves_stops_alone(old state, state)
   claim if (old state).open_batch() is some(open) { result == open and identical(state, old state) }
 
   // Each new line takes the accountants from what they've accepted to exactly what's reported.
@@ -26,10 +26,11 @@ pub inline fn collect(edit state: State, max_lines: Size = batches.max_lines) ->
       and every line in batch.lines { is_sealed_from(line, old state) }
   }
 
-  // No line is for an unrecognized track.
+  // No line is for an unrecognized track, or from a stopped report.
   claim if is_sound(old state) and (old state).open_batch() is none and result is some(id) {
-    state.batches.row(id) is some(batch)
-      and every line in batch.lines { is_known(state, line.item.1) }
+    state.batches.row(id) is some(batch) and every line in batch.lines {
+      is_known(state, line.item.1) and not is_stopped(state, line.item.0)
+    }
   }
 
   // There's a batch whenever a line is pending, and one that isn't full takes every such line.
@@ -76,7 +77,7 @@ pub inline fn collect(edit state: State, max_lines: Size = batches.max_lines) ->
         and state.booked(other) == (old state).booked(other)
     }
 
-    invariant if is_sound(old state) { catalog_decides(state) }
+    invariant if is_sound(old state) { catalog_decides(state) and stops_decide(state) }
 
     var position = state.positions.get(item) else panic("the index has only stored positions")
     lines.push(Line { item, amount: position.seal() })
@@ -93,6 +94,7 @@ pub inline fn collect(edit state: State, max_lines: Size = batches.max_lines) ->
 spec fn is_sealed_from(line: Line, before: State) -> Bool {
   before.positions.row(line.item) is some(position)
     and position.is_recognized
+    and not position.is_stopped
     and position.accepted.plays + line.amount.plays == position.reported.plays
     and position.accepted.cents + line.amount.cents == position.reported.cents
 }
@@ -105,7 +107,7 @@ pub inline fn acknowledge(
   acknowledgment: Acknowledgment,
 ) -> ControlTotals fails Refusal {
   claim if is_sound(old state) { is_sound(state) }
-  claim identical(state.figures, old state.figures)
+  claim identical(state.figures, old state.figures) and leaves_stops_alone(old state, state)
   claim if fails { identical(state, old state) }
 
   // The reply has the count and the totals of the lines that the stored acknowledgment accepts.
@@ -151,6 +153,7 @@ inline fn settle(edit state: State, batch: Batch, acknowledgment: Acknowledgment
 
   claim every item: Item { state.booked(item) == (old state).booked(item) }
   claim if catalog_decides(old state) { catalog_decides(state) }
+  claim if stops_decide(old state) { stops_decide(state) }
   claim if has_sealed_just(old state, batch.lines) {
     every item: Item { sealed_for(state, item) == nothing }
   }
@@ -158,6 +161,7 @@ inline fn settle(edit state: State, batch: Batch, acknowledgment: Acknowledgment
   for index, line in batch.lines {
     invariant every item: Item { state.booked(item) == (old state).booked(item) }
     invariant if catalog_decides(old state) { catalog_decides(state) }
+    invariant if stops_decide(old state) { stops_decide(state) }
     invariant every item: Item {
       sealed_for(state, item)
         == if any i in 0..index { batch.lines[i].item == item } {

@@ -3,7 +3,7 @@ import ./balance
 import ./intake
 import ./invariants {
   catalog_decides, is_balanced, is_filed, is_known, is_sound, is_unmatched, leaves_sent_alone,
-  position_for,
+  leaves_stops_alone, position_for, stops_decide,
 }
 import ./names { Item, Service, TrackId, TrackName }
 import ./refusals { Refusal }
@@ -28,6 +28,7 @@ pub fn add_track(edit state: State, id: TrackId) -> Size {
   }
 
   claim identical(state.figures, old state.figures) and leaves_sent_alone(old state, state)
+  claim leaves_stops_alone(old state, state)
 
   if state.catalog.has(id) { return 0 }
   state.catalog.insert(id, Track {})
@@ -57,7 +58,7 @@ pub fn add_track(edit state: State, id: TrackId) -> Size {
 pub fn match_name(edit state: State, service: Service, name: TrackName, track: TrackId) -> Size
     fails Refusal {
   claim if is_sound(old state) { is_sound(state) }
-  claim stays_balanced(old state, state)
+  claim stays_balanced(old state, state) and leaves_stops_alone(old state, state)
   claim succeeds == is_known(old state, track)
   claim if fails { identical(state, old state) }
 
@@ -103,7 +104,10 @@ pub fn match_name(edit state: State, service: Service, name: TrackName, track: T
 
     // so the only thing that moves is what's unsent.
     invariant leaves_sent_alone(old state, state) and stays_balanced(old state, state)
-    invariant if is_sound(old state) { catalog_decides(state) and is_balanced(state) }
+    invariant if is_sound(old state) {
+      catalog_decides(state) and stops_decide(state) and is_balanced(state)
+    }
+
     invariant if is_sound(old state) {
       every other: Item { is_filed(state, other) or items[done..].has(other) }
     }

@@ -1,7 +1,7 @@
 // The lines that wait aside, because their report is stopped, their track is unrecognized or the
 // accountants rejected them.
 import ./amounts { Amount }
-import ./invariants { is_sound, leaves_sent_alone, status_of }
+import ./invariants { is_sound, leaves_sent_alone, leaves_stops_alone, status_of }
 import ./names { Item, Reason }
 import ./refusals { Refusal }
 import ./state { State }
@@ -51,7 +51,7 @@ spec fn is_held(state: State, line: HeldLine) -> Bool {
 // Offers a rejected line to the accountants again, once its report is clear.
 pub fn release(edit state: State, item: Item) fails Refusal {
   claim if is_sound(old state) { is_sound(state) }
-  claim leaves_sent_alone(old state, state)
+  claim leaves_sent_alone(old state, state) and leaves_stops_alone(old state, state)
   claim succeeds == (status_of(old state, item) is :rejected(_))
   claim if succeeds {
     status_of(state, item) == (old state).positions.row(item)?.free_status()

@@ -2,6 +2,7 @@
 import ./amounts { Amount, ControlTotals, nothing }
 import ./invariants {
   catalog_decides, figures_are_filed, is_balanced, is_filed, is_sound, leaves_sent_alone,
+  stops_decide,
 }
 import ./names { Item }
 import ./positions { Position }
@@ -67,7 +68,10 @@ pub fn submit(edit state: State, report: Report, totals: ControlTotals) -> Size 
 
     invariant leaves_sent_alone(old state, state) and stays_balanced(old state, state)
     invariant if is_sound(old state) {
-      figures_are_filed(state) and catalog_decides(state) and is_balanced(state)
+      figures_are_filed(state)
+        and catalog_decides(state)
+        and stops_decide(state)
+        and is_balanced(state)
     }
 
     set_figure(edit state, item, report.figure(item))
@@ -97,6 +101,7 @@ pub fn set_figure(edit state: State, item: Item, amount: Amount) {
 
   claim state.figures.differs_only_at(old state.figures, item) and is_filed(state, item)
   claim if catalog_decides(old state) { catalog_decides(state) }
+  claim if stops_decide(old state) { stops_decide(state) }
   claim if is_balanced(old state) { is_balanced(state) }
   claim leaves_sent_alone(old state, state) and stays_balanced(old state, state)
 

@@ -3,7 +3,7 @@
 import server/store
 import ./amounts { Amount, nothing }
 import ./batches { Acknowledgment, Batch, BatchId, Line }
-import ./names { Item, Service, TrackId, TrackName }
+import ./names { Item, ReportId, Service, TrackId, TrackName }
 import ./positions { Status }
 import ./state { State }
 import ./sums { Total }
@@ -12,6 +12,7 @@ pub spec fn is_sound(state: State) -> Bool {
   figures_are_filed(state)
     and matches_are_known(state)
     and catalog_decides(state)
+    and stops_decide(state)
     and is_balanced(state)
     and one_batch_is_out(state)
     and sealed_is_in_open_batch(state)
@@ -76,6 +77,26 @@ pub spec fn status_of(state: State, item: Item) -> Status {
 }
 
 pub spec fn is_unmatched(state: State, item: Item) -> Bool { status_of(state, item) is :unmatched }
+
+// ## Stops
+
+pub spec fn is_stopped(state: State, id: ReportId) -> Bool {
+  state.reports.row(id) is some(latest) and latest.is_stopped
+}
+
+// A position is stopped exactly when its report is.
+pub spec fn stops_decide(state: State) -> Bool {
+  every item: Item {
+    if state.positions.row(item) is some(position) {
+      position.is_stopped == is_stopped(state, item.0)
+    }
+  }
+}
+
+// Whether a change left alone every limit, revision, movement and stop.
+pub spec fn leaves_stops_alone(before: State, after: State) -> Bool {
+  identical(after.limits, before.limits) and identical(after.reports, before.reports)
+}
 
 // ## Batches
 

@@ -70,6 +70,15 @@ pub fn Position.recognize(edit self) { @is_recognized = true }
 
 pub fn Position.set_stopped(edit self, is_stopped: Bool) { @is_stopped = is_stopped }
 
+pub spec fn Position.differs_only_in_stop(self, other: Position) -> Bool {
+  @is_recognized == other.is_recognized
+    and @reported == other.reported
+    and @accepted == other.accepted
+    and @sealed == other.sealed
+    and @unsent == other.unsent
+    and @rejection == other.rejection
+}
+
 // Returns the amount for a batch's line.
 pub fn Position.seal(edit self) -> Amount {
   require @status() is :pending

@@ -79,6 +79,14 @@ pub State is saved_state.Stored {
     kept_revisions_rise = tx.keeps_rule("a report's revision never goes back", revisions_rise)
     proved require kept_revisions_rise
 
+    // Otherwise a revision could clear itself, or wipe out the movement that came before it.
+    stops_stay = after.reports.all_changes(before.reports, (_, earlier, later) => {
+      earlier is not some(was) or (later is some(now) and may_follow(was, now))
+    })
+
+    kept_stops_stay = tx.keeps_rule("only an approval undoes a stop or a movement", stops_stay)
+    proved require kept_stops_stay
+
     batches_stay = after.batches.all_old_rows(before.batches, _ => false)
     kept_batches_stay = tx.keeps_rule("a sealed batch never changes", batches_stay)
     proved require kept_batches_stay
@@ -88,6 +96,14 @@ pub State is saved_state.Stored {
     })
 
     tx.guard_rule("a batch has only tracks from the catalog", tracks_are_known)
+
+    reports_are_clear = after.batches.all_changes(before.batches, (_, _, added) => {
+      added is not some(batch) or batch.lines.all(line => {
+        not before.is_stopped(line.item.0) and not after.is_stopped(line.item.0)
+      })
+    })
+
+    tx.guard_rule("a new batch has no line of a stopped report", reports_are_clear)
 
     acknowledgments_stay = after.acknowledgments.all_old_rows(before.acknowledgments, _ => false)
     kept_acknowledgments_stay =
@@ -112,7 +128,16 @@ pub State is saved_state.Stored {
 
       proved require if invariants.is_sound(before) { invariants.is_sound(after) }
       proved require if invariants.is_sound(before) { tracks_are_known }
+      proved require if invariants.is_sound(before) { reports_are_clear }
     }
+  }
+}
+
+fn may_follow(earlier: Latest, later: Latest) -> Bool {
+  if earlier.is_stopped and not later.is_stopped {
+    later.revision == earlier.revision and later.movement == 0
+  } else {
+    later.movement >= earlier.movement
   }
 }
 

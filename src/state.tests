@@ -31,6 +31,33 @@ test "a report's revision can't be lowered or forgotten" {
   expect not is_allowed(before, after)
 }
 
+test "a report can only be cleared at the same revision, and only that lowers its movement" {
+  var before = State {}
+  is_stopped = each(true, false)
+  before.reports.put(november, Latest { revision: 2, movement: 9, is_stopped })
+  for (later, is_right) in [
+    (Latest { revision: 3, movement: 10, is_stopped: true }, true),
+    (Latest { revision: 2, movement: 0, is_stopped: false }, is_stopped),
+    (Latest { revision: 3, movement: 9, is_stopped: false }, not is_stopped),
+    (Latest { revision: 3, movement: 0, is_stopped: false }, false),
+    (Latest { revision: 3, movement: 8, is_stopped: true }, false),
+  ] {
+    var after = copy before
+    after.reports.put(november, later)
+    expect is_allowed(before, after) == is_right
+  }
+}
+
+test "a new batch can't have a line of a stopped report" {
+  var before = state_with_report()
+  is_stopped = each(true, false)
+  before.reports.put(november, Latest { revision: 1, is_stopped })
+
+  var after = copy before
+  after.batches.insert(1, Batch([batches.Line { item: item("A"), amount: amount(10, 4) }]))
+  expect is_allowed(before, after) == not is_stopped
+}
+
 test "a position and its figures can only change together" {
   before = state_with_report()
   var revised = copy before, drifted = copy before, dropped = copy before

@@ -1,4 +1,5 @@
 // Stops a report whose corrections add up to more than its service's limit, until someone approves.
+import ./invariants { is_sound, is_stopped, status_of, stops_decide }
 import ./names { Item, ReportId, Service }
 import ./refusals { Refusal }
 import ./reports { Header, Report, Revision }
@@ -30,6 +31,8 @@ pub fn page(state: State, after: ReportId?, size: Size = page_size) -> List<(Rep
 // Where a report stands once this revision replaces the stored one. `changed` lists the figures
 // that differ between them.
 pub fn after_revision(state: State, report: Report, changed: [Item]) -> Latest {
+  claim if changed.is_empty() { result.is_stopped == is_stopped(state, report.header.id) }
+
   (id, revision) = (report.header.id, report.header.revision)
   var latest = state.reports.get(id) else return Latest { revision }
   latest.revision = revision
@@ -54,6 +57,35 @@ fn movement(state: State, report: Report, changed: [Item]) -> Int {
 
 // Clears a stopped report, and returns how many of its lines that makes pending.
 pub fn approve(edit state: State, header: Header) -> Size fails Refusal {
+  spec id = header.id
+  claim if is_sound(old state) { is_sound(state) }
+  claim succeeds
+    == (is_stopped(old state, id) and (old state).reports.row(id)?.revision == header.revision)
+  claim if fails { identical(state, old state) }
+
+  // This report is clear with no movement, and the others are left alone.
+  claim if succeeds {
+    state.reports.row(id) == Latest { revision: header.revision, movement: 0, is_stopped: false }
+  }
+
+  claim state.reports.differs_only_at(old state.reports, id)
+
+  // Just its stopped lines become pending.
+  claim if succeeds and is_sound(old state) {
+    every item: Item {
+      was = status_of(old state, item)
+      if item.0 == id and was is :stopped {
+        status_of(state, item) is :pending
+      } else {
+        status_of(state, item) == was
+      }
+    }
+  }
+
+  // No amount changes.
+  claim every item: Item { differs_only_in_stop(old state, state, item) }
+  claim identical(state, State { ..old state, reports: state.reports, positions: state.positions })
+
   if stopped_revision(state, header.id) != header.revision { fail Refusal.wrong_revision }
 
   var count: Size = 0
@@ -79,11 +111,39 @@ pub fn stopped_revision(state: State, id: ReportId) -> Revision fails Refusal {
 
 // A report's positions are stopped and cleared along with it.
 pub fn save_latest(edit state: State, id: ReportId, latest: Latest) {
+  claim state.reports.row(id) == latest and state.reports.differs_only_at(old state.reports, id)
+  claim if stops_decide(old state) { stops_decide(state) }
+  claim if is_stopped(old state, id) == latest.is_stopped {
+    identical(state.positions, old state.positions)
+  }
+
+  claim every item: Item {
+    differs_only_in_stop(old state, state, item)
+      and (item.0 == id or state.positions.row(item) == (old state).positions.row(item))
+  }
+
   was_stopped = state.is_stopped(id)
   state.reports.put(id, latest)
   if latest.is_stopped == was_stopped { return }
 
-  for item in state.positions.all().under(id).keys() {
+  items = state.positions.all().under(id).keys()
+  for done, item in items {
+    invariant every other: Item {
+      if items[..done].has(other) {
+        differs_only_in_stop(old state, state, other)
+          and state.positions.row(other)?.is_stopped == latest.is_stopped
+      } else {
+        state.positions.row(other) == (old state).positions.row(other)
+      }
+    }
+
     _ = state.positions.update(item, position => position.set_stopped(latest.is_stopped))
+  }
+}
+
+spec fn differs_only_in_stop(before: State, after: State, item: Item) -> Bool {
+  match before.positions.row(item) {
+    some(was) => after.positions.row(item) is some(now) and now.differs_only_in_stop(was)
+    none => after.positions.row(item) is none
   }
 }
