@@ -1,8 +1,8 @@
 // Compares each report with the revision before it, and queues the differences.
 import ./amounts { Amount, ControlTotals, nothing }
 import ./invariants {
-  catalog_decides, figures_are_filed, is_balanced, is_filed, is_sound, leaves_sent_alone,
-  stops_decide,
+  catalog_decides, figures_are_filed, is_balanced, is_filed, is_sound, is_stopped, position_for,
+  leaves_sent_alone, stops_decide,
 }
 import ./names { Item }
 import ./positions { Position }
@@ -38,6 +38,28 @@ pub fn submit(edit state: State, report: Report, totals: ControlTotals) -> Size 
   // Resending an identical report adds nothing, whatever its revision.
   claim if is_identical { identical(state.positions, old state.positions) }
 
+  // The movement goes by the cents that each track and territory really gained or lost.
+  claim if succeeds and is_sound(old state) {
+    if stops.shifts_of(old state, report, changed_items(old state, report)) returns shifts {
+      (every key: Item { gain(old state, state, key) == (shifts.get(key) else 0) })
+        and state.reports.row(id) is some(now)
+        and stops.obeys_limit(old state, id, shifts, now)
+    }
+  }
+
+  // No correction that's over the limit gets through, even on a single line.
+  claim if is_sound(old state)
+      and last_revision > 0
+      and not is_stopped(state, id)
+      and state.limits.row(id.service) is some(limit) {
+    every key: Item { -limit <= gain(old state, state, key) <= limit }
+  }
+
+  // No revision clears a report, or touches another one or a limit.
+  claim if is_stopped(old state, id) { is_stopped(state, id) }
+  claim state.reports.differs_only_at(old state.reports, id)
+    and identical(state.limits, old state.limits)
+
   claim succeeds
     == (totals == report.totals
       and (report.header.revision > last_revision
@@ -55,7 +77,48 @@ pub fn submit(edit state: State, report: Report, totals: ControlTotals) -> Size 
     return 0
   }
 
+  prove if changed.first() is some(first) { changed.has(first) and not is_identical }
+  prove if is_identical { changed.is_empty() }
   revised = stops.after_revision(state, report, changed)
+  replace_figures(edit state, report, changed)
+
+  // This comes last, since the store is slow to go over rows that a stop has just rewritten.
+  stops.save_latest(edit state, header.id, revised)
+  changed.size
+}
+
+fn changed_items(state: State, report: Report) -> List<Item> {
+  claim every item: Item {
+    result.has(item) == (item.0 == report.header.id and state.reported(item) != report.figure(item))
+  }
+
+  claim result.all_distinct(item => item)
+
+  stored = state.figures.all().under(report.header.id).keys()
+  added = report.figures.keys().filter(item => not state.figures.has(item))
+  prove stored.all_distinct(item => item)
+  prove added.all_distinct(item => item)
+  prove every item in added { not stored.has(item) }
+  prove (stored + added).all_distinct(item => item)
+  (stored + added).filter(item => state.reported(item) != report.figure(item))
+}
+
+fn replace_figures(edit state: State, report: Report, changed: [Item]) {
+  proved require changed.all_distinct(item => item)
+  claim every item: Item {
+    state.reported(item)
+      == if changed.has(item) { report.figure(item) } else { (old state).reported(item) }
+  }
+
+  claim if is_sound(old state) { is_sound(state) }
+  claim leaves_sent_alone(old state, state) and stays_balanced(old state, state)
+  claim if changed.is_empty() { identical(state, old state) }
+  claim if figures_are_filed(old state) {
+    every key: Item {
+      gain(old state, state, key) == stops.shift_at(old state, report, changed, key)
+    }
+  }
+
   for done, item in changed {
     invariant every other: Item {
       state.reported(other)
@@ -68,28 +131,24 @@ pub fn submit(edit state: State, report: Report, totals: ControlTotals) -> Size 
 
     invariant leaves_sent_alone(old state, state) and stays_balanced(old state, state)
     invariant if is_sound(old state) {
-      figures_are_filed(state)
-        and catalog_decides(state)
-        and stops_decide(state)
-        and is_balanced(state)
+      catalog_decides(state) and stops_decide(state) and is_balanced(state)
     }
 
+    invariant if figures_are_filed(old state) { figures_are_filed(state) }
+    invariant if figures_are_filed(old state) {
+      every key: Item {
+        gain(old state, state, key) == stops.shift_at(old state, report, changed[..done], key)
+      }
+    }
+
+    prove not changed[..done].has(item)
+    prove changed[..done + 1] == changed[..done] + [item]
     set_figure(edit state, item, report.figure(item))
   }
-
-  // This comes last, since the store is slow to go over rows that a stop has just rewritten.
-  stops.save_latest(edit state, header.id, revised)
-  changed.size
 }
 
-fn changed_items(state: State, report: Report) -> List<Item> {
-  claim every item: Item {
-    result.has(item) == (item.0 == report.header.id and state.reported(item) != report.figure(item))
-  }
-
-  stored = state.figures.all().under(report.header.id).keys()
-  added = report.figures.keys().filter(item => not state.figures.has(item))
-  (stored + added).filter(item => state.reported(item) != report.figure(item))
+spec fn gain(before: State, after: State, key: Item) -> Int {
+  after.booked(key).cents - before.booked(key).cents
 }
 
 // Takes an item's old figure out of its position, and puts the new one in the position of the track
@@ -100,6 +159,17 @@ pub fn set_figure(edit state: State, item: Item, amount: Amount) {
   }
 
   claim state.figures.differs_only_at(old state.figures, item) and is_filed(state, item)
+  claim if is_filed(old state, item) {
+    every key: Item {
+      gain(old state, state, key)
+        == if key == position_for(old state, item) {
+          amount.cents - (old state).reported(item).cents
+        } else {
+          0
+        }
+    }
+  }
+
   claim if catalog_decides(old state) { catalog_decides(state) }
   claim if stops_decide(old state) { stops_decide(state) }
   claim if is_balanced(old state) { is_balanced(state) }

@@ -12,11 +12,10 @@ import ./reports { Revision }
 pub data Track {}
 pub data Match { track: TrackId }
 
-pub data Latest {
-  revision: Revision,
-  movement: i128 = 0,  // in cents. Any number of revisions may add to it, so an Int isn't enough.
-  is_stopped: Bool = false,
-}
+// In cents. Any number of revisions may add to it, so an Int isn't enough.
+pub type Movement = i128 where it >= 0
+
+pub data Latest { revision: Revision, movement: Movement = 0, is_stopped: Bool = false }
 
 // How many cents of movement a service's report may have before it's stopped.
 pub type Limit = Int where it >= 0
