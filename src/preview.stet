@@ -1,5 +1,8 @@
 // Shows, by track, what approving a stopped report would make pending.
-import ./amounts { Amount }
+import ./amounts { Amount, nothing }
+import ./invariants { is_stopped }
+import ./positions { Position }
+import ./sums { Total, exact, is_walk_of }
 import ./names { ReportId, TrackName }
 import ./refusals { Refusal }
 import ./reports { Revision }
@@ -23,10 +26,25 @@ fn Tally.add(edit self, amount: Amount) {
 }
 
 pub fn of_report(state: State, id: ReportId, size: Size = max_tracks) -> Preview fails Refusal {
+  spec positions = state.positions.contents()
+  claim succeeds == is_stopped(state, id)
+
+  // Nothing that an approval would free is left out of the total.
+  claim if succeeds {
+    result.revision == state.reports.row(id)?.revision
+      and result.total.sum.exact() == sums.total(positions, id, stopped_part)
+  }
+
   revision = stops.stopped_revision(state, id)
 
   var tracks = List<TrackTally>(), total = Tally {}
+  spec var left = positions
   for row in state.positions.all().under(id) {
+    invariant is_walk_of(_rest.rows_left(), left, id)
+    invariant total.sum.exact().plus(sums.total(left, id, stopped_part))
+      == sums.total(positions, id, stopped_part)
+
+    spec left = left.without(row.key())
     position = row.value()
     if position.status() is not :stopped { continue }
 
@@ -42,8 +60,13 @@ pub fn of_report(state: State, id: ReportId, size: Size = max_tracks) -> Preview
     total.add(position.unsent)
   }
 
+  prove every row in left.entry_list() { not sums.is_in(id, row.key) }
   keep_largest(edit tracks, size)
   Preview { revision, tracks, total }
+}
+
+spec fn stopped_part(position: Position) -> Total {
+  exact(if position.status() is :stopped { position.unsent } else { nothing })
 }
 
 fn keep_largest(edit tracks: List<TrackTally>, size: Size) {

@@ -92,7 +92,7 @@ fn add_up_figures(state: State, only: ReportId?) -> Sum {
   sum
 }
 
-spec fn Sum.exact(self) -> Total { Total { plays: @plays, cents: @cents } }
+pub spec fn Sum.exact(self) -> Total { Total { plays: @plays, cents: @cents } }
 
 spec fn accepted_part(position: Position) -> Total { exact(position.accepted) }
 
