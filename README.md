@@ -1,10 +1,10 @@
 # Royalty report batch feed
-A TCP server for a music distributor. It takes streaming services' monthly play reports, compares each with its earlier revision, and hands the differences to an accounting client in sealed batches with control totals. Lines for unrecognized tracks, and lines that the accountants reject, are held aside.
+A TCP server for a music distributor. It takes streaming services' monthly play reports, compares each with its earlier revision, and hands the differences to an accounting client in sealed batches with control totals. Lines for unrecognized tracks, and lines that the accountants reject, are held aside. So are the lines of a report whose corrections pass its service's limit, until someone approves them.
 
     stet build
     tmp/main --port 7000 --data data
 
-It listens on 127.0.0.1 only, and has no sign-in. After the first start, set `DATA_THERE=1`, so that it refuses to start if its books are missing. NOTES.md lists what was decided where SPEC.md is silent.
+It listens on 127.0.0.1 only, and has no sign-in. After the first start, set `DATA_THERE=1`, so that it refuses to start if its books are missing. NOTES.md lists what was decided where SPEC.md is silent, and the rules for large corrections.
 
 ## A session
 Connect with any line client, such as `nc 127.0.0.1 7000`. The replies are indented here.
@@ -51,24 +51,50 @@ The service corrects its report, and someone matches the track that wasn't recog
     TOTALS
         OK reported 950 380 accepted 900 360 pending 0 0 held 50 20
 
+The service is given a limit, and then sends a revision that has lost a line:
+
+    LIMIT tide 100
+        OK
+    REPORT 2026-11 tide 3
+    DE 50 20 Night Drive (Live)
+    END 1 50 20
+        OK 1 STOPPED
+    REPORTS
+        2026-11 tide 3 360 STOPPED
+        END 1
+    PREVIEW 2026-11 tide
+        PREVIEW 3
+        1 -900 -360 USABC2600001
+        END 1 -900 -360
+
+Nothing of that report enters a batch until someone approves it. If the revision is wrong, wait for the service to correct it, and approve that one. If it's right:
+
+    APPROVE 2026-11 tide 3
+        OK 1
+
 ## The protocol
 Lines are UTF-8, and end with LF or CR LF. Fields are separated by one space. A `name` or a `reason` may have spaces, and takes the rest of its line.
 
 | Request | Reply | What it does |
 |-|-|-|
-| `TRACK id` | `OK n` | Adds a track to the catalog. The n lines that were held under that id become pending. |
+| `TRACK id` | `OK n` | Adds a track to the catalog. The n lines that were held under that id become pending, or stopped if their report is. |
 | `MATCH service id name` | `OK n` | Says which track a service means by a name, in its past and future reports, and moves n figures to it. Match the name again to mend a mistake. |
-| `REPORT month service revision`, then `territory plays cents name` for each line, then `END lines plays cents` | `OK n` | Replaces the service's whole report for the month. n figures differed. |
+| `REPORT month service revision`, then `territory plays cents name` for each line, then `END lines plays cents` | `OK n`, or `OK n STOPPED` if the report is then stopped | Replaces the service's whole report for the month. n figures differed. |
 | `COLLECT` | A batch, or `EMPTY` | Gives the batch that's waiting to be acknowledged, or else seals a new one. |
 | `BATCH number` | A batch | Reads any sealed batch again. |
 | `ACK number`, then `REJECT line reason` for each rejected line, then `END lines plays cents` | `OK lines plays cents` | Acknowledges a batch. END has the totals of the whole batch, and the reply has those of the accepted lines. |
 | `HELD [month service territory name]` | Held lines, then `END n` | Lists up to 1,000 held lines. For the next page, name the last one. |
-| `RELEASE month service territory id` | `OK` | Makes a rejected line pending again. |
+| `RELEASE month service territory id` | `OK` | Makes a rejected line pending again, or stopped if its report is. |
 | `TOTALS [month service]` | `OK reported … accepted … pending … held …` | Gives plays and cents for one report, or for all of them. |
+| `LIMIT service cents` or `LIMIT service none` | `OK` | Sets or removes a service's limit. A revision that adds to a report's movement, and leaves it over the limit, stops the report. |
+| `LIMIT service` | `OK cents` or `OK none` | Reads the limit. |
+| `REPORTS [month service]` | `month service revision movement state` for each, then `END n` | Lists up to 1,000 reports, by month and then service. The state is `CLEAR` or `STOPPED`. For the next page, name the last one. |
+| `PREVIEW month service` | `PREVIEW revision`, then `lines plays cents id` for each track, then `END lines plays cents` | Sums a report's stopped lines by track. The largest cents come first, ignoring sign, and ties go by id. It lists up to 1,000 tracks, and END covers all of the stopped lines. |
+| `APPROVE month service revision` | `OK n` | Clears a stopped report, makes its n stopped lines pending and sets its movement to 0. |
 
-A batch is `BATCH number`, then `line month service territory plays cents id` for each adjustment, then `END lines plays cents`. A held line is `UNMATCHED month service territory plays cents name` or `REJECTED month service territory plays cents id reason`.
+A batch is `BATCH number`, then `line month service territory plays cents id` for each adjustment, then `END lines plays cents`. A held line is `STOPPED month service territory plays cents id`, `UNMATCHED month service territory plays cents name` or `REJECTED month service territory plays cents id reason`.
 
-A month is written `2026-11`, and a territory is two capital letters. A service is up to 32 lower-case letters, digits and hyphens, and an id is up to 64 printable ASCII characters with no space. A name or a reason is up to 200 bytes, with no control characters and no space at either end. A revision is any positive number that's higher than the last. A report has up to 100,000 lines, and no line may have over 10,000,000,000 plays or cents. A batch has up to 1,000 lines.
+A month is written `2026-11`, and a territory is two capital letters. A service is up to 32 lower-case letters, digits and hyphens, and an id is up to 64 printable ASCII characters with no space. A name or a reason is up to 200 bytes, with no control characters and no space at either end. A revision is any positive number that's higher than the last. A report has up to 100,000 lines, and no line may have over 10,000,000,000 plays or cents. A batch has up to 1,000 lines. A service's limit is from 0 to 9223372036854775807 cents.
 
 | `ERR …` | Why |
 |-|-|
@@ -76,12 +102,14 @@ A month is written `2026-11`, and a territory is two capital letters. A service 
 | `stale` | The server has a later revision of the report. |
 | `conflict` | The server has this revision, with other figures. |
 | `acknowledged` | The batch was already acknowledged, with other rejections. |
+| `not_stopped` | The report to preview or approve is clear, or doesn't exist. |
+| `wrong_revision` | The approval doesn't name the latest revision. |
 | `no_such_batch`, `no_such_line`, `no_such_track`, `not_rejected` | The request names something that isn't there. |
 | `malformed n` | Line n of the request can't be read, or is over a limit. The connection closes. |
 | `busy` | There's no room for the connection, or the report waited a minute behind eight others. The connection closes. |
 | `not_saved`, `maybe_saved` | The disk failed, it or the memory is full, or the server is stopping. |
 
-A refused request changes nothing. After `maybe_saved` or a lost reply, send the request again. A batch can be collected more than once, so the accounting client has to book each batch number only once.
+A refused request changes nothing. After `maybe_saved` or a lost reply, send the request again. An APPROVE that had been saved then gets `ERR not_stopped`, or `ERR wrong_revision` if a later revision has stopped the report. A batch can be collected more than once, so the accounting client has to book each batch number only once.
 
 ## What's proved
 The proofs are about the stored books and the functions that carry out the commands, and stop short of the text of a request or a reply. They assume that the store keeps rows as it says, and that the books began empty and only this program has changed them. Apart from the last one below, they leave out a request that panics, which saves nothing.
@@ -92,27 +120,35 @@ After every command, including any that's added later:
 - What's accepted, what's sealed and what's still unsent add up to the stored figures, in plays and cents, for each month, service, track and territory.
 - Each figure counts toward its own month, service and territory, and the track that its name is matched to, or else the name itself.
 - A batch has only tracks from the catalog. A line waits for a match only if its track isn't there.
+- A new batch has no line of a report that's stopped, and no line of a stopped report is pending.
+- A report has only gone from stopped to clear at the same revision, and with its movement set to 0. Nothing else has lowered a movement.
 - Batches are numbered from 1 with no gaps, and only the last can be unacknowledged. What's sealed is exactly that batch's lines.
 - What's accepted is exactly the sum of the acknowledged batches' lines, leaving out those that were rejected.
 
 Of each command:
 - **REPORT:** Each line is added to its own name and territory. A report is taken exactly when its totals match and it's a later revision or an identical copy of the latest. The stored figures then become exactly that report's, and other reports' are left alone. One with the same figures as the latest queues nothing. No other command changes a figure's amount.
+- **REPORT and the limit:** A revision adds to the movement exactly the cents that each track and territory gained or lost, ignoring sign, or nothing if it's the first or there's no limit. It stops a clear report exactly when it adds something and leaves the movement over the limit, and it never clears one. So under a limit, a later revision that leaves a report clear has moved no line by more than that.
+- **LIMIT:** It sets or removes that service's limit, and changes nothing else. No other command changes a limit, and only REPORT and APPROVE change a movement or a stop, each of just its own report.
+- **APPROVE:** It's taken exactly when the report is stopped and the revision is its latest. The report is then clear at movement 0, its stopped lines are pending, and every other line is as it was. No amount changes.
+- **PREVIEW:** It's answered exactly when the report is stopped. It has the latest revision, and its total plays and cents are those of all the stopped lines. Its counts of lines, and the tracks that it lists, are only tested.
 - **TRACK and MATCH:** Afterwards, no line of that track, or of that service's name, still waits for a match. A match is taken exactly when its track is in the catalog, and applies to just that service and name. Neither these, nor REPORT or RELEASE, change what's sealed or accepted.
 - **COLLECT:** It gives the open batch if there is one, and otherwise seals one exactly when a line is pending. Each line is a pending one, and is exactly what's reported less what has been accepted. A batch that isn't full leaves no line pending, and a full one leaves the rest as they were. That the oldest go first is only tested.
 - **ACK:** A batch's first acknowledgment is taken exactly when its count and totals match and its rejected lines exist. It accepts just the other lines, and the reply has their count and totals. A refused or repeated one changes nothing. That the rejected lines are then held, and that an identical repeat gets `OK`, are only tested.
-- **HELD and RELEASE:** Each line that's listed is held, with that amount and cause, and a first page that isn't full has them all. That longer lists miss none, and that no line is listed twice, are only tested. A release is taken exactly when the line is held as rejected, and makes just that line pending.
+- **HELD and RELEASE:** Each line that's listed is held, with that amount and cause, and a first page that isn't full has them all. That longer lists miss none, and that no line is listed twice, are only tested. A release is taken exactly when the line is held as rejected, and makes just that line pending, or stopped if its report is.
 - **TOTALS:** Each number is the sum of the stored lines of that kind, for the one report or for all. Accepted, pending and held add up to what's reported.
 - COLLECT and ACK never panic over the state of a line or a batch, which would block the feed. That leaves out the store's checks on itself, and an overflow. That the limits on a report prevent one is only tested.
 
-Some of these are also checked on every change, before it's saved: that batches and acknowledgments never change and have the same totals, that a revision never goes back, that the lines add up to the figures, and that a batch has only tracks from the catalog. Nothing checks the rest of invariants.stet as the server runs.
+Some of these are also checked on every change, before it's saved: that batches and acknowledgments never change and have the same totals, that a revision never goes back, that the lines add up to the figures, that a new batch has only tracks from the catalog and reports that are clear, and how a stop or a movement may be undone. Nothing checks the rest of invariants.stet as the server runs.
 
-The rest is only tested: reading requests, passing them to the commands and writing replies, the counts that REPORT, TRACK and MATCH return, that REPORT and MATCH leave a rejected line held if its amount stays the same, the time limits and `ERR busy`, running out of memory, clients that act at once, and that what was confirmed survives a crash, a power loss or a full disk. src/model.tests compares random histories with a slow model, test/run.stet takes the most clients and the largest reports through the built server, and test/memory.stet runs it out of memory.
+The rest is only tested: reading requests, passing them to the commands and writing replies, the counts that REPORT, TRACK, MATCH and APPROVE return, the list that REPORTS gives, that REPORT and MATCH leave a rejected line held if its amount stays the same, the time limits and `ERR busy`, running out of memory, clients that act at once, and that what was confirmed survives a crash, a power loss or a full disk. src/model.tests compares random histories with a slow model, test/run.stet takes the most clients and the largest reports through the built server, test/stops.stet stops and approves a full report there, and test/memory.stet runs it out of memory.
 
 ## Size
-The books are kept in memory as well as on disk, and nothing expires. Half a million lines take about 250 MB. A report is saved as one change, which other changes wait for. A full one takes one to three seconds, or about ten if it renames every line with the longest names. While it's saved it needs about 200 MB more, or 650 MB in that worst case. The server uses up to three quarters of `STET_MEMORY`, or of the machine's memory, and refuses a change that doesn't fit. Give it at least 128 MB, or full books may leave no room for a long reply.
+The books are kept in memory as well as on disk, and nothing expires. Half a million lines take about 250 MB. A report is saved as one change, which other changes wait for. A full one takes one to three seconds, or about ten if it renames every line with the longest names. Stopping or approving a report rewrites all of its rows, which takes about a second for a full one. While it's saved it needs about 200 MB more, or 650 MB in that worst case. The server uses up to three quarters of `STET_MEMORY`, or of the machine's memory, and refuses a change that doesn't fit. Give it at least 128 MB, or full books may leave no room for a long reply.
+
+Books from before there were limits open as they are. Once a limit has been set, the older program may refuse to open them, since it would lose the limits and the stops.
 
 ## The code
 - **main.stet** opens the store and listens. **talk.stet** handles a connection, with **protocol.stet** and **replies.stet** for the text.
-- **intake.stet**, **catalog.stet**, **accounting.stet**, **held.stet** and **totals.stet** carry out the commands.
+- **intake.stet**, **catalog.stet**, **accounting.stet**, **held.stet**, **totals.stet**, **stops.stet** and **preview.stet** carry out the commands.
 - **state.stet** has the stored tables, and the rules that every change has to follow. **invariants.stet** says what's true of the books at all times, and **balance.stet** and **sums.stet** help to prove what follows from that. None of those three runs.
 - **reports.stet**, **positions.stet** and **batches.stet** have the main types. Start with positions.stet, which follows one figure from its report to the accountants.
