@@ -120,14 +120,14 @@ After every command, including any that's added later:
 - What's accepted, what's sealed and what's still unsent add up to the stored figures, in plays and cents, for each month, service, track and territory.
 - Each figure counts toward its own month, service and territory, and the track that its name is matched to, or else the name itself.
 - A batch has only tracks from the catalog. A line waits for a match only if its track isn't there.
-- A new batch has no line of a report that's stopped, and no line of a stopped report is pending.
+- A new batch has no line of a report that's stopped, and none of a stopped report's unsent lines is pending.
 - A report has only gone from stopped to clear at the same revision, and with its movement set to 0. Nothing else has lowered a movement.
 - Batches are numbered from 1 with no gaps, and only the last can be unacknowledged. What's sealed is exactly that batch's lines.
 - What's accepted is exactly the sum of the acknowledged batches' lines, leaving out those that were rejected.
 
 Of each command:
 - **REPORT:** Each line is added to its own name and territory. A report is taken exactly when its totals match and it's a later revision or an identical copy of the latest. The stored figures then become exactly that report's, and other reports' are left alone. One with the same figures as the latest queues nothing. No other command changes a figure's amount.
-- **REPORT and the limit:** A revision adds to the movement exactly the cents that each track and territory gained or lost, ignoring sign, or nothing if it's the first or there's no limit. It stops a clear report exactly when it adds something and leaves the movement over the limit, and it never clears one. So under a limit, a later revision that leaves a report clear has moved no line by more than that.
+- **REPORT and the limit:** A revision adds to the movement exactly the cents that each track and territory gained or lost, ignoring sign, or nothing if it's the first or there's no limit. It stops a clear report exactly when it adds something and leaves the movement over the limit, and it never clears one. So under a limit, a later revision that leaves a report clear has moved no line's cents by more than the limit.
 - **LIMIT:** It sets or removes that service's limit, and changes nothing else. No other command changes a limit, and only REPORT and APPROVE change a movement or a stop, each of just its own report.
 - **APPROVE:** It's taken exactly when the report is stopped and the revision is its latest. The report is then clear at movement 0, its stopped lines are pending, and every other line is as it was. No amount changes.
 - **PREVIEW:** It's answered exactly when the report is stopped. It has the latest revision, and its total plays and cents are those of all the stopped lines. Its counts of lines, and the tracks that it lists, are only tested.
