@@ -1,7 +1,9 @@
 # Notes
 
 ## Open questions
-- **Should an approval cover lines that weren't in the preview?** It does, since it names only a revision. A TRACK, MATCH, RELEASE or ACK between PREVIEW and APPROVE can change the stopped lines without a new revision, and a MATCH can do so by any amount. The alternative is for APPROVE to repeat the preview's totals, as ACK does a batch's.
+- **Should a report that has reached the accountants be withdrawable?** The ticket makes no exception, but it's refused with `ERR collected`. Dropping what's accepted, or in the open batch, would leave money booked that no report has, and book it twice if the report came again (rules 3 and 6). To get there, send an empty revision, have its reversals accepted, and withdraw that. This can't be done from revision 9223372036854775807, which nothing tops. The alternative is for WITHDRAW to queue the reversals itself, but then COLLECT and TOTALS would still show the report.
+- **Should a stopped report be withdrawable?** The ticket makes no exception, but it's refused with `ERR stopped`. The same figures, sent again, would count as a first revision and enter a batch that nobody had approved (rule 8). To get there with nothing becoming pending, send an empty revision, approve it, and withdraw that. The alternative is to say that a withdrawal also ends a stop.
+- **Should a late retry be told from a new request?** It isn't, since a withdrawal keeps nothing of the report. A late copy of a withdrawn revision is taken as a first one, and a late copy of the WITHDRAW removes a new report that has the same revision.
 
 ## Rules that must always hold
 1. A sealed batch never changes.
@@ -10,9 +12,11 @@
 4. An acknowledgment with the wrong totals is refused, and no line is accepted twice.
 5. A line for an unrecognized track stays out of every batch until someone supplies a match.
 6. An adjustment is always to what the accountants have accepted, and never to a line that they rejected or may yet reject.
-7. Whatever the server has confirmed survives a crash. That includes a limit, a stop, an approval and a report's movement.
+7. Whatever the server has confirmed survives a crash. That includes a limit, a stop, an approval, a report's movement and a withdrawal.
 8. Once a report is stopped, none of its lines enters a new batch until someone approves its latest revision.
 9. Stopping and approving change no amount, so rule 3 holds through both.
+10. A withdrawal changes no other report, and a refused one changes nothing.
+11. Nothing but a withdrawal lets a report's revision go back.
 
 ## Other rules
 - A report's lines for the same name and territory are added together. Their order doesn't matter, and a line that's left out counts as zero.
@@ -34,10 +38,17 @@
 - Only an approval of the latest revision clears a report. It makes the stopped lines pending and sets the movement to 0, and leaves unmatched and rejected lines held. There's no declining: a wrong revision stays stopped while the service corrects it.
 - Books from before there were limits open with none, and with every report clear at movement 0.
 
-### Decided by the owner
-SPEC.md is silent on these ten, and the owner has settled them.
+### Withdrawals
+- A withdrawal names a report's latest revision, and removes the report with all of its revisions. Its pending and held lines are dropped, and their rejections are forgotten. Tracks, matches, the service's limit and sealed batches stay.
+- The next report for that month and service is the first one received, whatever its revision and even with the same figures. So its movement starts at 0.
+- A report can't be withdrawn while any of its tracks has an amount accepted in some territory, or a line in the batch that's out. Lines that were rejected, or accepted and then reversed in full, don't count.
+- A stopped report can't be withdrawn, even if it has no lines.
+- The refusals come in this order: `no_such_report`, `wrong_revision`, `collected`, `stopped`.
 
-- **The highest revision is the latest.** The sender numbers the revisions of a service's report for a month. Going by arrival would let a delayed retry undo a correction. A number that's too high by mistake can't be taken back, so every later revision has to top it, and nothing tops 9223372036854775807.
+### Decided by the owner
+SPEC.md is silent on these eleven, and the owner has settled them.
+
+- **The highest revision is the latest.** The sender numbers the revisions of a service's report for a month. Going by arrival would let a delayed retry undo a correction. A number that's too high by mistake can only be taken back by withdrawing the report. Until then every later revision has to top it, and nothing tops 9223372036854775807.
 - **A rejected line is held,** with the accountant's reason, until someone releases it or its amount changes. Sending it straight back would only get it rejected again.
 - **A rejection doesn't outlast a change to its amount.** A correction of one play, or a match that adds one to the track, frees the whole line. If that came while the batch was out, the line is never listed as rejected.
 - **The accountants may take just half of a mended match.** If they accept the new track's line and reject the old one's reversal, they have booked the money twice, and the reversal is held.
@@ -46,4 +57,5 @@ SPEC.md is silent on these ten, and the owner has settled them.
 - **The server starts if its books are missing,** unless `DATA_THERE=1` is set. It logs a warning and starts again from batch 1, a number that the accountants have already booked.
 - **An acknowledgment gives the totals of the whole batch,** including the lines that it rejects.
 - **Services aren't added together.** Each one pays separately, so a difference is queued by service as well as by track, territory and month.
-- **Anyone on the server's own machine may connect,** and nobody else. There's no sign-in, so any client can report, match, acknowledge, set a limit and approve, and any user of the machine can read the books that way.
+- **Anyone on the server's own machine may connect,** and nobody else. There's no sign-in, so any client can report, match, acknowledge, set a limit, approve and withdraw, and any user of the machine can read the books that way.
+- **An approval names only a revision,** and covers whatever lines are stopped when it arrives. A TRACK, MATCH, RELEASE or ACK since the PREVIEW may have changed them.
