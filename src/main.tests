@@ -700,3 +700,32 @@ test "an approval that races with a revision and a collection never lets that re
     expect send("owner", "REPORTS") == "2026-11 tide 3 {movement} STOPPED\nEND 1"
   })
 }
+
+// ## Withdrawals
+
+const mistaken_lines: List<Str> = ["US 1000 400 A", "US 250 100 B", "DE 50 20 Song"]
+
+fn send_mistaken_report() {
+  expect send("editor", "TRACK A\nTRACK B") == "OK 0\nOK 0"
+  expect revise(1, mistaken_lines, month: "2026-12") == "OK 3"
+}
+
+test "a report for the wrong month is withdrawn, and the right ones are then taken" {
+  with_server(() => {
+    send_mistaken_report()
+    expect send("owner", "WITHDRAW 2026-12 tide 1") == "OK 3"
+    expect send("owner", "WITHDRAW 2026-12 tide 1") == "ERR no_such_report"
+    expect send("owner", "REPORTS\nHELD\nCOLLECT") == "END 0\nEND 0\nEMPTY"
+    expect send("auditor", "TOTALS 2026-12 tide") == empty_books
+
+    expect revise(1, mistaken_lines) == "OK 3"
+    expect revise(1, ["US 7 3 A"], month: "2026-12") == "OK 1"
+    expect send("accountant", "COLLECT").lines() == [
+      "BATCH 1",
+      "1 2026-11 tide US 1000 400 A",
+      "2 2026-11 tide US 250 100 B",
+      "3 2026-12 tide US 7 3 A",
+      "END 3 1257 503",
+    ]
+  })
+}

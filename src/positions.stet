@@ -68,6 +68,8 @@ pub fn Position.adjust(edit self, change: Amount) {
 
 pub fn Position.recognize(edit self) { @is_recognized = true }
 
+pub fn Position.forget_rejection(edit self) { @rejection = none }
+
 pub fn Position.set_stopped(edit self, is_stopped: Bool) { @is_stopped = is_stopped }
 
 pub spec fn Position.differs_only_in_stop(self, other: Position) -> Bool {

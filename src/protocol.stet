@@ -20,6 +20,7 @@ pub type Command =
   | reports(after: ReportId?)
   | preview(ReportId)
   | approve(reports.Header)
+  | withdraw(reports.Header)
 
 pub fn parse_command(line: Str) -> Command? {
   match line.split(' ').list()[..] {
@@ -46,6 +47,7 @@ pub fn parse_command(line: Str) -> Command? {
     ["REPORTS", month, service] => :reports(try parse_report_id(month, service))
     ["PREVIEW", month, service] => :preview(try parse_report_id(month, service))
     ["APPROVE", month, service, revision] => :approve(try parse_header(month, service, revision))
+    ["WITHDRAW", month, service, revision] => :withdraw(try parse_header(month, service, revision))
     else => none
   }
 }

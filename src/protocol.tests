@@ -68,6 +68,9 @@ test "a malformed command is refused" {
     "PREVIEW 2026-11 tide 1",
     "APPROVE 2026-11 tide",
     "APPROVE 2026-11 tide 0",
+    "WITHDRAW 2026-11 tide",
+    "WITHDRAW 2026-11 tide 0",
+    "WITHDRAW 2026-11 tide 1 2",
   )
   expect parse_command(line) is none
 }

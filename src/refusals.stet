@@ -10,4 +10,7 @@ pub type Refusal =
   | no_such_track   // The catalog has no track with that id.
   | not_rejected    // No rejected line is held for that item.
   | not_stopped     // The report is clear, or doesn't exist.
-  | wrong_revision  // An approval doesn't name the latest revision.
+  | wrong_revision  // An approval or a withdrawal doesn't name the latest revision.
+  | no_such_report  // There's no report to withdraw for that month and service.
+  | collected       // Some of the report to withdraw is accepted, or in the open batch.
+  | stopped         // The report to withdraw is waiting for an approval.

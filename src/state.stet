@@ -71,19 +71,20 @@ pub State is saved_state.Stored {
     proved require kept_tracks_stay
 
     // Otherwise a late copy of an earlier revision could undo a correction.
-    revisions_rise = after.reports.all_changes(before.reports, (_, earlier, later) => {
-      (earlier?.revision else 0) <= (later?.revision else 0)
+    revisions_rise = after.reports.all_changes(before.reports, (id, earlier, later) => {
+      (earlier?.revision else 0) <= (later?.revision else 0) or after.is_gone(id)
     })
 
-    kept_revisions_rise = tx.keeps_rule("a report's revision never goes back", revisions_rise)
+    kept_revisions_rise = tx.keeps_rule("only a withdrawal takes a revision back", revisions_rise)
     proved require kept_revisions_rise
 
     // Otherwise a revision could clear itself, or wipe out the movement that came before it.
     stops_stay = after.reports.all_changes(before.reports, (_, earlier, later) => {
-      earlier is not some(was) or (later is some(now) and may_follow(was, now))
+      earlier is not some(was) or may_follow(was, later)
     })
 
-    kept_stops_stay = tx.keeps_rule("only an approval undoes a stop or a movement", stops_stay)
+    kept_stops_stay =
+      tx.keeps_rule("only an approval undoes a stop, or a remaining report's movement", stops_stay)
     proved require kept_stops_stay
 
     batches_stay = after.batches.all_old_rows(before.batches, _ => false)
@@ -132,7 +133,8 @@ pub State is saved_state.Stored {
   }
 }
 
-fn may_follow(earlier: Latest, later: Latest) -> Bool {
+fn may_follow(earlier: Latest, next: Latest?) -> Bool {
+  later = next else return not earlier.is_stopped
   if earlier.is_stopped and not later.is_stopped {
     later.revision == earlier.revision and later.movement == 0
   } else {
@@ -190,6 +192,11 @@ pub fn State.is_in_catalog(self, name: TrackName) -> Bool {
 }
 
 pub fn State.is_stopped(self, id: ReportId) -> Bool { @reports.get(id)?.is_stopped else false }
+
+// Whether the books have neither a revision nor a figure of the report, as after a withdrawal.
+fn State.is_gone(self, id: ReportId) -> Bool {
+  not @reports.has(id) and @figures.count_under(id) == 0
+}
 
 pub fn State.save_position(edit self, item: Item, take position: Position) {
   if position.is_blank() { @positions.remove(item) } else { @positions.put(item, position) }

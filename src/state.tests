@@ -18,9 +18,9 @@ test "a track can't leave the catalog" {
   expect not is_allowed(before, after)
 }
 
-test "a report's revision can't be lowered or forgotten" {
+test "a report's revision can't be lowered, or forgotten while it has figures" {
   var before = State {}
-  _ = send_report(edit before, 2, [])
+  _ = send_report(edit before, 2, ["US 10 4 A"])
 
   var after = copy before
   after.reports.put(november, Latest { revision: 3 })
@@ -29,6 +29,18 @@ test "a report's revision can't be lowered or forgotten" {
   expect not is_allowed(before, after)
   after.reports.remove(november)
   expect not is_allowed(before, after)
+}
+
+test "a report without figures can be removed unless it's stopped, but its revision can't go down" {
+  var before = State {}
+  is_stopped = each(true, false)
+  before.reports.put(november, Latest { revision: 2, movement: 9, is_stopped })
+
+  var after = copy before
+  after.reports.put(november, Latest { revision: 1, movement: 9, is_stopped })
+  expect not is_allowed(before, after)
+  after.reports.remove(november)
+  expect is_allowed(before, after) == not is_stopped
 }
 
 test "a report can only be cleared at the same revision, and only that lowers its movement" {

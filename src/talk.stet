@@ -23,6 +23,7 @@ import ./reports { Report }
 import ./state { State, database }
 import ./stops
 import ./totals as books
+import ./withdrawals
 
 const max_line_size = 512
 const max_reports_at_once = 8
@@ -122,6 +123,10 @@ fn respond(edit connection: Connection) -> Text {
     :approve(header) => {
       freed = save(state => stops.approve(edit state, header))
       "OK {freed}"
+    }
+    :withdraw(header) => {
+      dropped = save(state => withdrawals.withdraw(edit state, header))
+      "OK {dropped}"
     }
   }
 }
