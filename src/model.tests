@@ -14,6 +14,7 @@ import ./reports { Header, Line, Report }
 import ./state { Latest, Limit, State }
 import ./stops
 import ./totals { Sum, Totals }
+import ./withdrawals
 
 // The world is small, so that steps often meet the same line.
 const report_ids = [
@@ -168,6 +169,28 @@ fn approve(edit state: State, edit model: Model, id: ReportId, offset: Int = 0) 
     expect stops.approve(edit state, header) == freed
     _ = model.stopped.swap_remove(id)
     model.movements[id] = 0
+  }
+}
+
+fn withdraw(edit state: State, edit model: Model) {
+  id = sim.one_of(report_ids)
+  latest = model.latest.get(id)?.0 else 0
+  header = Header { id, revision: max(1, latest + sim.one_of([0, 0, 0, -1, 1])) }
+  is_booked = every_item().any(item => item.0 == id and total_for(model.booked, item) != nothing)
+  if latest == 0 {
+    expect withdrawals.withdraw(edit state, header) fails :no_such_report
+  } else if header.revision != latest {
+    expect withdrawals.withdraw(edit state, header) fails :wrong_revision
+  } else if is_booked or model.open.any(entry => entry.0.0 == id) {
+    expect withdrawals.withdraw(edit state, header) fails :collected
+  } else if model.stopped.has(id) {
+    expect withdrawals.withdraw(edit state, header) fails :stopped
+  } else {
+    dropped = model.unsent().count(entry => entry.0.0 == id)
+    expect withdrawals.withdraw(edit state, header) == dropped
+    _ = model.latest.swap_remove(id)
+    _ = model.movements.swap_remove(id)
+    model.rejected.retain((item, _) => item.0 != id)
   }
 }
 
@@ -333,7 +356,7 @@ test "the server agrees with the model, and in the end the accountants have the 
     var state = State {}, model = Model {}
     for _ in 0..100 {
       before = copy state
-      match Sim.below(15) {
+      match Sim.below(16) {
         0..=3 => send_report(edit state, edit model)
         4..=6 => collect(edit state, edit model)
         7..=8 => acknowledge(edit state, edit model)
@@ -342,6 +365,7 @@ test "the server agrees with the model, and in the end the accountants have the 
         11 => set_limit(edit state, edit model)
         12..=13 =>
           approve(edit state, edit model, sim.one_of(report_ids), sim.one_of([0, 0, -1, 1]))
+        14 => withdraw(edit state, edit model)
         else => release(edit state, edit model, () => Sim.below(4) > 0)
       }
 
