@@ -729,3 +729,124 @@ test "a report for the wrong month is withdrawn, and the right ones are then tak
     ]
   })
 }
+
+test "a mistyped revision is withdrawn, and a lower one is then taken" {
+  with_server(() => {
+    send_mistaken_report()
+    expect revise(20270107, ["US 1100 440 A"], month: "2026-12") == "OK 3"
+    expect revise(2, ["US 1100 440 A"], month: "2026-12") == "ERR stale"
+    expect send("owner", "WITHDRAW 2026-12 tide 1") == "ERR wrong_revision"
+    expect send("owner", "WITHDRAW 2026-12 tide 20270107") == "OK 1"
+    expect revise(2, ["US 1100 440 A"], month: "2026-12") == "OK 1"
+    expect send("owner", "REPORTS") == "2026-12 tide 2 0 CLEAR\nEND 1"
+  })
+}
+
+test "a withdrawal leaves the match and the limit, and the movement starts again" {
+  with_server(() => {
+    send_mistaken_report()
+    expect send("editor", "MATCH tide A Song\nLIMIT tide 100") == "OK 1\nOK"
+    expect revise(2, ["US 1000 400 A", "US 250 160 B", "DE 50 20 Song"], month: "2026-12") == "OK 1"
+    expect send("owner", "REPORTS") == "2026-12 tide 2 60 CLEAR\nEND 1"
+    expect send("owner", "WITHDRAW 2026-12 tide 2\nLIMIT tide") == "OK 3\nOK 100"
+
+    expect revise(1, ["DE 9000 3600 Song"], month: "2026-12") == "OK 1"
+    expect send("owner", "REPORTS") == "2026-12 tide 1 0 CLEAR\nEND 1"
+    expect send("accountant", "COLLECT")
+      == "BATCH 1\n1 2026-12 tide DE 9000 3600 A\nEND 1 9000 3600"
+  })
+}
+
+test "a withdrawal leaves other reports alone, and outlasts a crash" {
+  with_server(() => {
+    send_mistaken_report()
+    expect send("service", "REPORT 2026-12 wave 1\nUS 5 2 A\nEND 1 5 2") == "OK 1"
+    expect revise(1, ["DE 10 4 Song"]) == "OK 1"
+    expect send("owner", "WITHDRAW 2026-12 tide 1") == "OK 3"
+
+    power_loss()
+    start([])
+    expect send("later", "REPORTS") == "2026-11 tide 1 0 CLEAR\n2026-12 wave 1 0 CLEAR\nEND 2"
+    expect send("later", "TOTALS") == "OK reported 15 6 accepted 0 0 pending 5 2 held 10 4"
+    expect send("later", "MATCH tide B Song") == "OK 1"
+  })
+}
+
+test "a report with no lines left can be withdrawn, and one that was never sent can't" {
+  with_server(() => {
+    send_mistaken_report()
+    expect revise(2, [], month: "2026-12") == "OK 3"
+    expect send("owner", "WITHDRAW 2026-12 tide 2\nREPORTS") == "OK 0\nEND 0"
+    expect send("owner", "WITHDRAW 2026-10 tide 1") == "ERR no_such_report"
+    expect send("short", "WITHDRAW 2026-12 tide") == "ERR malformed 1"
+    expect send("zero", "WITHDRAW 2026-12 tide 0") == "ERR malformed 1"
+  })
+}
+
+test "a report in the open batch can't be withdrawn until all of its lines there are rejected" {
+  with_server(() => {
+    send_first_report()
+    expect send("accountant", "COLLECT") == first_batch
+    expect send("owner", "WITHDRAW 2026-11 tide 1") == "ERR collected"
+
+    rejection = "ACK 1\nREJECT 1 wrong month\nREJECT 2 wrong month\nEND 2 15 6"
+    expect send("accountant", rejection) == "OK 0 0 0"
+    expect send("owner", "WITHDRAW 2026-11 tide 1") == "OK 3"
+    expect send("accountant", "{rejection}\nBATCH 1") == "OK 0 0 0\n{first_batch}"
+    expect send("auditor", "HELD\nTOTALS") == "END 0\n{empty_books}"
+  })
+}
+
+test "withdrawing and resending neither books a report twice nor gets round its stop" {
+  with_server(() => {
+    stop_limited_report()
+    expect send("owner", "WITHDRAW 2026-11 tide 2") == "ERR collected"
+    expect revise(2, ["US 1000 400 A"]) == "OK 0 STOPPED"
+
+    expect revise(1, ["US 1 1 A"], month: "2026-12") == "OK 1"
+    expect revise(2, ["US 1 900 A"], month: "2026-12") == "OK 1 STOPPED"
+    expect send("owner", "WITHDRAW 2026-12 tide 2") == "ERR stopped"
+    expect revise(2, ["US 1 900 A"], month: "2026-12") == "OK 0 STOPPED"
+    expect send("accountant", "COLLECT") == "EMPTY"
+  })
+}
+
+test "whatever fails, a withdrawal is kept whole if it was confirmed" {
+  with_server(() => {
+    send_mistaken_report()
+    reply = simulate(() => send("owner", "WITHDRAW 2026-12 tide 1"))
+    expect reply is "OK 3" | "" | "ERR not_saved" | "ERR maybe_saved"
+
+    power_loss()
+    start([])
+    retry = send("later", "WITHDRAW 2026-12 tide 1")
+    expect retry == "ERR no_such_report" or (retry == "OK 3" and reply != retry)
+    if reply == "ERR not_saved" { expect retry == "OK 3" }
+    expect send("later", "REPORTS\nTOTALS") == "END 0\n{empty_books}"
+  })
+}
+
+test "of two withdrawals, a revision and a collection at once, no batch has a withdrawn line" {
+  with_server(() => {
+    send_first_report()
+    requests: List<Str> = [
+      "WITHDRAW 2026-11 tide 1",
+      "WITHDRAW 2026-11 tide 1",
+      "REPORT 2026-11 tide 2\nUS 9 9 A\nEND 1 9 9",
+      "COLLECT",
+    ]
+    answers =
+      simulate(only: [], () => tasks.map_index(requests.size, i => send("client-{i}", requests[i])))
+
+    withdrawn = answers[..2].count(answer => answer == "OK 3")
+    refused = answers[..2].count(
+      answer => answer is "ERR no_such_report" | "ERR wrong_revision" | "ERR collected"
+    )
+    expect withdrawn <= 1 and withdrawn + refused == 2
+    expect answers[2] == if withdrawn == 1 { "OK 1" } else { "OK 3" }
+
+    revised = "BATCH 1\n1 2026-11 tide US 9 9 A\nEND 1 9 9"
+    expect answers[3] == revised or answers[3] == if withdrawn == 1 { "EMPTY" } else { first_batch }
+    expect send("auditor", "TOTALS") == "OK reported 9 9 accepted 0 0 pending 9 9 held 0 0"
+  })
+}
