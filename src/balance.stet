@@ -1,4 +1,5 @@
 // Proves what follows from each position's being the sum of its figures. None of this runs.
+import ./amounts { nothing }
 import ./invariants {
   figures_are_filed, is_balanced, is_known, is_sound, is_unmatched, position_for,
 }
@@ -17,6 +18,26 @@ pub proof fn matched_name_is_not_held(state: State, item: Item) {
     prove every row in figures { row.value.position != item }
     prove figures_for(figures, [item]) == Total { plays: 0, cents: 0 }
     key_balances(state, item)
+  }
+}
+
+// Once a report has no figures, none of its positions has anything as reported.
+pub proof fn no_figures_book_nothing(state: State, id: ReportId) {
+  require is_balanced(state), figures_are_filed(state)
+  require every item: Item {
+    if item.0 == id { state.figures.row(item) is none }
+  }
+
+  claim every key: Item {
+    if key.0 == id { state.booked(key) == nothing }
+  } by {
+    if key.0 == id {
+      figures = state.figures.contents().entry_list()
+      prove every row in figures { state.figures.row(row.key) == row.value }
+      prove every row in figures { row.value.position != key }
+      prove figures_for(figures, [key]) == Total { plays: 0, cents: 0 }
+      key_balances(state, key)
+    }
   }
 }
 

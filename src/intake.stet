@@ -170,6 +170,11 @@ pub fn set_figure(edit state: State, item: Item, amount: Amount) {
     }
   }
 
+  claim if amount == nothing { state.figures.row(item) is none }
+  claim if is_filed(old state, item) {
+    state.positions.differs_only_at(old state.positions, position_for(old state, item))
+  }
+
   claim if catalog_decides(old state) { catalog_decides(state) }
   claim if stops_decide(old state) { stops_decide(state) }
   claim if is_balanced(old state) { is_balanced(state) }
