@@ -98,6 +98,13 @@ pub spec fn leaves_stops_alone(before: State, after: State) -> Bool {
   identical(after.limits, before.limits) and identical(after.reports, before.reports)
 }
 
+// Whether every report is still there, at the same revision or a later one.
+pub spec fn keeps_revisions(before: State, after: State) -> Bool {
+  every id: ReportId {
+    (before.reports.row(id)?.revision else 0) <= (after.reports.row(id)?.revision else 0)
+  }
+}
+
 // ## Batches
 
 // Batches and their acknowledgments are numbered from 1 with no gaps, and only the last batch can

@@ -14,6 +14,7 @@ import ./batches { Acknowledgment, BatchId, LineNumber }
 import ./catalog
 import ./held
 import ./intake
+import ./invariants
 import ./names { Reason }
 import ./preview
 import ./protocol
@@ -68,6 +69,11 @@ pub fn handle_connection(edit connection: Connection) {
 
 // Reads one request, carries it out and returns the reply.
 fn respond(edit connection: Connection) -> Text {
+  // Nothing but a withdrawal lets a report's revision go back.
+  claim before State.rules(earlier, later, _) {
+    invariants.keeps_revisions(earlier, later) or withdrawals.withdraw returned _
+  }
+
   line = read_line(edit connection, 1)
   command = protocol.parse_command(line) else fail Malformed { line_number: 1 }
   match command {
