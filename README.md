@@ -4,7 +4,7 @@ A TCP server for a music distributor. It takes streaming services' monthly play 
     stet build
     tmp/main --port 7000 --data data
 
-It listens on 127.0.0.1 only, and has no sign-in. After the first start, set `DATA_THERE=1`, so that it refuses to start if its books are missing. NOTES.md lists what was decided where SPEC.md is silent, and the rules for large corrections.
+It listens on 127.0.0.1 only, and has no sign-in. After the first start, set `DATA_THERE=1`, so that it refuses to start if its books are missing. NOTES.md lists what was decided where SPEC.md is silent, and the rules for large corrections and withdrawals.
 
 ## A session
 Connect with any line client, such as `nc 127.0.0.1 7000`. The replies are indented here.
@@ -72,6 +72,15 @@ Nothing of that report enters a batch until someone approves it. If the revision
     APPROVE 2026-11 tide 3
         OK 1
 
+A report that was sent by mistake can be withdrawn, unless it's stopped or the accountants have some of it:
+
+    REPORT 2026-12 tide 20270107
+    US 7 3 USABC2600001
+    END 1 7 3
+        OK 1
+    WITHDRAW 2026-12 tide 20270107
+        OK 1
+
 ## The protocol
 Lines are UTF-8, and end with LF or CR LF. Fields are separated by one space. A `name` or a `reason` may have spaces, and takes the rest of its line.
 
@@ -91,6 +100,7 @@ Lines are UTF-8, and end with LF or CR LF. Fields are separated by one space. A 
 | `REPORTS [month service]` | `month service revision movement state` for each, then `END n` | Lists up to 1,000 reports, by month and then service. The state is `CLEAR` or `STOPPED`. For the next page, name the last one. |
 | `PREVIEW month service` | `PREVIEW revision`, then `lines plays cents id` for each track, then `END lines plays cents` | Sums a report's stopped lines by track. The largest cents come first, ignoring sign, and ties go by id. It lists up to 1,000 tracks, and END covers all of the stopped lines. |
 | `APPROVE month service revision` | `OK n` | Clears a stopped report, makes its n stopped lines pending and sets its movement to 0. |
+| `WITHDRAW month service revision` | `OK n` | Removes a report with all of its revisions, and drops its n pending and held lines. The next report for that month and service is taken as the first. |
 
 A batch is `BATCH number`, then `line month service territory plays cents id` for each adjustment, then `END lines plays cents`. A held line is `STOPPED month service territory plays cents id`, `UNMATCHED month service territory plays cents name` or `REJECTED month service territory plays cents id reason`.
 
@@ -103,33 +113,36 @@ A month is written `2026-11`, and a territory is two capital letters. A service 
 | `conflict` | The server has this revision, with other figures. |
 | `acknowledged` | The batch was already acknowledged, with other rejections. |
 | `not_stopped` | The report to preview or approve is clear, or doesn't exist. |
-| `wrong_revision` | The approval doesn't name the latest revision. |
-| `no_such_batch`, `no_such_line`, `no_such_track`, `not_rejected` | The request names something that isn't there. |
+| `wrong_revision` | The approval or withdrawal doesn't name the latest revision. |
+| `collected` | Some of the report to withdraw is accepted, or in the open batch. Have the accountants reject those lines, or send an empty revision and have them accept its reversals. |
+| `stopped` | The report to withdraw is stopped. Send an empty revision and approve that, so that none of its figures becomes pending. |
+| `no_such_batch`, `no_such_line`, `no_such_report`, `no_such_track`, `not_rejected` | The request names something that isn't there. |
 | `malformed n` | Line n of the request can't be read, or is over a limit. The connection closes. |
 | `busy` | There's no room for the connection, or the report waited a minute behind eight others. The connection closes. |
 | `not_saved`, `maybe_saved` | The disk failed, it or the memory is full, or the server is stopping. |
 
-A refused request changes nothing. After `maybe_saved` or a lost reply, send the request again. An APPROVE that had been saved then gets `ERR not_stopped`, or `ERR wrong_revision` if a later revision has stopped the report. A batch can be collected more than once, so the accounting client has to book each batch number only once.
+A refused request changes nothing. After `maybe_saved` or a lost reply, send the request again. An APPROVE that had been saved then gets `ERR not_stopped`, or `ERR wrong_revision` if a later revision has stopped the report. A WITHDRAW that had been saved gets `ERR no_such_report`, so settle it before the report is sent anew, or the retry could remove the new one. A batch can be collected more than once, so the accounting client has to book each batch number only once.
 
 ## What's proved
 The proofs are about the stored books and the functions that carry out the commands, and stop short of the text of a request or a reply. They assume that the store keeps rows as it says, and that the books began empty and only this program has changed them. Apart from the last one below, they leave out a request that panics, which saves nothing.
 
 After every command, including any that's added later:
 - No sealed batch or acknowledgment has been changed or removed. A batch's control totals are those of its lines, and an acknowledgment's are those of its batch.
-- No report's revision has been lowered or forgotten.
+- No report's revision has been lowered or forgotten, except by a WITHDRAW.
 - What's accepted, what's sealed and what's still unsent add up to the stored figures, in plays and cents, for each month, service, track and territory.
 - Each figure counts toward its own month, service and territory, and the track that its name is matched to, or else the name itself.
 - A batch has only tracks from the catalog. A line waits for a match only if its track isn't there.
 - A new batch has no line of a report that's stopped, and none of a stopped report's unsent lines is pending.
-- A report has only gone from stopped to clear at the same revision, and with its movement set to 0. Nothing else has lowered a movement.
+- A report has only gone from stopped to clear at the same revision, and with its movement set to 0. Nothing else has lowered the movement of a report that's still there, and no stopped report has been removed.
 - Batches are numbered from 1 with no gaps, and only the last can be unacknowledged. What's sealed is exactly that batch's lines.
 - What's accepted is exactly the sum of the acknowledged batches' lines, leaving out those that were rejected.
 
 Of each command:
-- **REPORT:** Each line is added to its own name and territory. A report is taken exactly when its totals match and it's a later revision or an identical copy of the latest. The stored figures then become exactly that report's, and other reports' are left alone. One with the same figures as the latest queues nothing. No other command changes a figure's amount.
+- **REPORT:** Each line is added to its own name and territory. A report is taken exactly when its totals match and it's a later revision or an identical copy of the latest. The stored figures then become exactly that report's, and other reports' are left alone. One with the same figures as the latest queues nothing. No other command changes a figure's amount, though WITHDRAW removes its own report's.
 - **REPORT and the limit:** A revision adds to the movement exactly the cents that each track and territory gained or lost, ignoring sign, or nothing if it's the first or there's no limit. It stops a clear report exactly when it adds something and leaves the movement over the limit, and it never clears one. So under a limit, a later revision that leaves a report clear has moved no line's cents by more than the limit.
-- **LIMIT:** It sets or removes that service's limit, and changes nothing else. No other command changes a limit, and only REPORT and APPROVE change a movement or a stop, each of just its own report.
+- **LIMIT:** It sets or removes that service's limit, and changes nothing else. No other command changes a limit, and only REPORT, APPROVE and WITHDRAW change a movement or a stop, each of just its own report.
 - **APPROVE:** It's taken exactly when the report is stopped and the revision is its latest. The report is then clear at movement 0, its stopped lines are pending, and every other line is as it was. No amount changes.
+- **WITHDRAW:** It's taken exactly when it names the latest revision of a clear report that has nothing accepted or in the open batch. No revision, figure or line of that report is then left. Other reports, the tracks, the matches, the limits and all that's sealed or accepted are as they were. A refused one changes nothing. Which error it gets is only tested.
 - **PREVIEW:** It's answered exactly when the report is stopped. It has the latest revision, and its total plays and cents are those of all the stopped lines. Its counts of lines, and the tracks that it lists, are only tested.
 - **TRACK and MATCH:** Afterwards, no line of that track, or of that service's name, still waits for a match. A match is taken exactly when its track is in the catalog, and applies to just that service and name. Neither these, nor REPORT or RELEASE, change what's sealed or accepted.
 - **COLLECT:** It gives the open batch if there is one, and otherwise seals one exactly when a line is pending. Each line is a pending one, and is exactly what's reported less what has been accepted. A batch that isn't full leaves no line pending, and a full one leaves the rest as they were. That the oldest go first is only tested.
@@ -138,17 +151,17 @@ Of each command:
 - **TOTALS:** Each number is the sum of the stored lines of that kind, for the one report or for all. Accepted, pending and held add up to what's reported.
 - COLLECT and ACK never panic over the state of a line or a batch, which would block the feed. That leaves out the store's checks on itself, and an overflow. That the limits on a report prevent one is only tested.
 
-Some of these are also checked on every change, before it's saved: that batches and acknowledgments never change and have the same totals, that a revision never goes back, that the lines add up to the figures, that a new batch has only tracks from the catalog and reports that are clear, and how a stop or a movement may be undone. Nothing checks the rest of invariants.stet as the server runs.
+Some of these are also checked on every change, before it's saved: that batches and acknowledgments never change and have the same totals, that a revision only goes back when its report and all its figures are removed, that the lines add up to the figures, that a new batch has only tracks from the catalog and reports that are clear, and how a stop or a movement may be undone. Nothing checks the rest of invariants.stet as the server runs.
 
-The rest is only tested: reading requests, passing them to the commands and writing replies, the counts that REPORT, TRACK, MATCH and APPROVE return, the list that REPORTS gives, that REPORT and MATCH leave a rejected line held if its amount stays the same, the time limits and `ERR busy`, running out of memory, clients that act at once, and that what was confirmed survives a crash, a power loss or a full disk. src/model.tests compares random histories with a slow model, test/run.stet takes the most clients and the largest reports through the built server, test/stops.stet stops and approves a full report there, and test/memory.stet runs it out of memory.
+The rest is only tested: reading requests, passing them to the commands and writing replies, the counts that REPORT, TRACK, MATCH, APPROVE and WITHDRAW return, the list that REPORTS gives, that REPORT and MATCH leave a rejected line held if its amount stays the same, the time limits and `ERR busy`, running out of memory, clients that act at once, and that what was confirmed survives a crash, a power loss or a full disk. src/model.tests compares random histories with a slow model, test/run.stet takes the most clients and the largest reports through the built server, test/stops.stet stops and approves a full report there, test/withdrawals.stet withdraws one, and test/memory.stet runs it out of memory.
 
 ## Size
-The books are kept in memory as well as on disk, and nothing expires. Half a million lines take about 250 MB. A report is saved as one change, which other changes wait for. A full one takes one to three seconds, or about ten if it renames every line with the longest names. Stopping or approving a report rewrites all of its rows, which takes about a second for a full one. While it's saved it needs about 200 MB more, or 650 MB in that worst case. The server uses up to three quarters of `STET_MEMORY`, or of the machine's memory, and refuses a change that doesn't fit. Give it at least 128 MB, or full books may leave no room for a long reply.
+The books are kept in memory as well as on disk, and nothing expires. Half a million lines take about 250 MB. A report is saved as one change, which other changes wait for. A full one takes one to three seconds, or about ten if it renames every line with the longest names. Stopping or approving a report rewrites all of its rows, which takes about a second for a full one. While it's saved it needs about 200 MB more, or 650 MB in that worst case. Withdrawing a full report takes up to about four seconds, and about as much memory as saving it did. The server uses up to three quarters of `STET_MEMORY`, or of the machine's memory, and refuses a change that doesn't fit. Give it at least 128 MB, or full books may leave no room for a long reply.
 
 Books from before there were limits open as they are. Once a limit has been set, the older program may refuse to open them, since it would lose the limits and the stops.
 
 ## The code
 - **main.stet** opens the store and listens. **talk.stet** handles a connection, with **protocol.stet** and **replies.stet** for the text.
-- **intake.stet**, **catalog.stet**, **accounting.stet**, **held.stet**, **totals.stet**, **stops.stet** and **preview.stet** carry out the commands.
+- **intake.stet**, **catalog.stet**, **accounting.stet**, **held.stet**, **totals.stet**, **stops.stet**, **preview.stet** and **withdrawals.stet** carry out the commands.
 - **state.stet** has the stored tables, and the rules that every change has to follow. **invariants.stet** says what's true of the books at all times, and **balance.stet** and **sums.stet** help to prove what follows from that. None of those three runs.
 - **reports.stet**, **positions.stet** and **batches.stet** have the main types. Start with positions.stet, which follows one figure from its report to the accountants.
