@@ -33,9 +33,7 @@ pub proof fn no_figures_book_nothing(state: State, id: ReportId) {
   } by {
     if key.0 == id {
       figures = state.figures.contents().entry_list()
-      prove every row in figures { state.figures.row(row.key) == row.value }
       prove every row in figures { row.value.position != key }
-      prove figures_for(figures, [key]) == Total { plays: 0, cents: 0 }
       key_balances(state, key)
     }
   }
