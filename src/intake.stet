@@ -143,6 +143,18 @@ fn replace_figures(edit state: State, report: Report, changed: [Item]) {
 
     prove not changed[..done].has(item)
     prove changed[..done + 1] == changed[..done] + [item]
+
+    // This spares the prover a long search for the last invariant.
+    prove every key: Item {
+      stops.shift_at(old state, report, changed[..done + 1], key)
+        == stops.shift_at(old state, report, changed[..done], key)
+          + if key == position_for(state, item) {
+            report.figure(item).cents - state.reported(item).cents
+          } else {
+            0
+          }
+    }
+
     set_figure(edit state, item, report.figure(item))
   }
 }
