@@ -124,36 +124,41 @@ A month is written `2026-11`, and a territory is two capital letters. A service 
 A refused request changes nothing. After `maybe_saved` or a lost reply, send the request again. An APPROVE that had been saved then gets `ERR not_stopped`, or `ERR wrong_revision` if a later revision has stopped the report. A WITHDRAW that had been saved gets `ERR no_such_report`, so settle it before the report is sent anew, or the retry could remove the new one. A batch can be collected more than once, so the accounting client has to book each batch number only once.
 
 ## What's proved
-The proofs are about the stored books and the functions that carry out the commands, and stop short of the text of a request or a reply. They assume that the store keeps rows as it says, and that the books began empty and only this program has changed them. Apart from the last one below, they leave out a request that panics, which saves nothing.
+The proofs are about the stored books and the functions that carry out the commands, and stop short of the text of a request or a reply. They assume that the store keeps rows as it says, and that the books began empty and only this program has changed them. They leave out a request that panics or runs out of memory.
+
+A *figure* is a report's plays and cents for one name and territory. The *open batch* is the one that's waiting to be acknowledged. A report's *movement* is how many cents its corrections have counted toward its service's limit.
 
 After every command, including any that's added later:
 - No sealed batch or acknowledgment has been changed or removed. A batch's control totals are those of its lines, and an acknowledgment's are those of its batch.
 - No report's revision has been lowered or forgotten, except by a WITHDRAW.
-- What's accepted, what's sealed and what's still unsent add up to the stored figures, in plays and cents, for each month, service, track and territory.
+- What's accepted, what's in the open batch and what's still unsent add up to the stored figures, in plays and cents, for each month, service, track and territory.
 - Each figure counts toward its own month, service and territory, and the track that its name is matched to, or else the name itself.
 - A batch has only tracks from the catalog. A line waits for a match only if its track isn't there.
 - A new batch has no line of a report that's stopped, and none of a stopped report's unsent lines is pending.
 - A report has only gone from stopped to clear at the same revision, and with its movement set to 0. Nothing else has lowered the movement of a report that's still there, and no stopped report has been removed.
-- Batches are numbered from 1 with no gaps, and only the last can be unacknowledged. What's sealed is exactly that batch's lines.
+- Batches are numbered from 1 with no gaps, and only the last can be unacknowledged. What the books count as being in the open batch is exactly its lines.
 - What's accepted is exactly the sum of the acknowledged batches' lines, leaving out those that were rejected.
 
 Of each command:
 - **REPORT:** Each line is added to its own name and territory. A report is taken exactly when its totals match and it's a later revision or an identical copy of the latest. The stored figures then become exactly that report's, and other reports' are left alone. One with the same figures as the latest queues nothing. No other command changes a figure's amount, though WITHDRAW removes its own report's.
-- **REPORT and the limit:** A revision adds to the movement exactly the cents that each track and territory gained or lost, ignoring sign, or nothing if it's the first or there's no limit. It stops a clear report exactly when it adds something and leaves the movement over the limit, and it never clears one. So under a limit, a later revision that leaves a report clear has moved no line's cents by more than the limit.
+- **REPORT and the limit:** A revision adds to the movement exactly the cents that each track and territory gained or lost, ignoring sign, or nothing if there's no limit or it's the first, as it is after a withdrawal. It stops a clear report exactly when it adds something and leaves the movement over the limit, and it never clears one. So under a limit, a later revision that leaves a report clear has moved no track's cents in any territory by more than the limit.
 - **LIMIT:** It sets or removes that service's limit, and changes nothing else. No other command changes a limit, and only REPORT, APPROVE and WITHDRAW change a movement or a stop, each of just its own report.
 - **APPROVE:** It's taken exactly when the report is stopped and the revision is its latest. The report is then clear at movement 0, its stopped lines are pending, and every other line is as it was. No amount changes.
-- **WITHDRAW:** It's taken exactly when it names the latest revision of a clear report that has nothing accepted or in the open batch. No revision, figure or line of that report is then left. Other reports, the tracks, the matches, the limits and all that's sealed or accepted are as they were. A refused one changes nothing. Which error it gets is only tested.
+- **WITHDRAW:** It's taken exactly when it names the latest revision of a clear report that has nothing in the open batch, and nothing accepted that hasn't been reversed. No revision or figure of that report is then left, and no pending or held line. Other reports, the tracks, the matches, the limits, the batches and what's accepted are as they were. A refused one changes nothing. Which error it gets is only tested.
 - **PREVIEW:** It's answered exactly when the report is stopped. It has the latest revision, and its total plays and cents are those of all the stopped lines. Its counts of lines, and the tracks that it lists, are only tested.
-- **TRACK and MATCH:** Afterwards, no line of that track, or of that service's name, still waits for a match. A match is taken exactly when its track is in the catalog, and applies to just that service and name. Neither these, nor REPORT or RELEASE, change what's sealed or accepted.
+- **TRACK and MATCH:** Afterwards, no line of that track, or of that service's name, still waits for a match. A match is taken exactly when its track is in the catalog, and applies to just that service and name. Neither these, nor REPORT or RELEASE, change a batch or what's accepted.
 - **COLLECT:** It gives the open batch if there is one, and otherwise seals one exactly when a line is pending. Each line is a pending one, and is exactly what's reported less what has been accepted. A batch that isn't full leaves no line pending, and a full one leaves the rest as they were. That the oldest go first is only tested.
-- **ACK:** A batch's first acknowledgment is taken exactly when its count and totals match and its rejected lines exist. It accepts just the other lines, and the reply has their count and totals. A refused or repeated one changes nothing. That the rejected lines are then held, and that an identical repeat gets `OK`, are only tested.
+- **ACK:** A batch's first acknowledgment is taken exactly when its count and totals match and its rejected lines exist. It accepts just the other lines, and the reply has their count and totals. A refused or repeated one changes nothing. That an identical repeat gets `OK` is only tested.
 - **HELD and RELEASE:** Each line that's listed is held, with that amount and cause, and a first page that isn't full has them all. That longer lists miss none, and that no line is listed twice, are only tested. A release is taken exactly when the line is held as rejected, and makes just that line pending, or stopped if its report is.
 - **TOTALS:** Each number is the sum of the stored lines of that kind, for the one report or for all. Accepted, pending and held add up to what's reported.
-- COLLECT and ACK never panic over the state of a line or a batch, which would block the feed. That leaves out the store's checks on itself, and an overflow. That the limits on a report prevent one is only tested.
 
-Some of these are also checked on every change, before it's saved: that batches and acknowledgments never change and have the same totals, that a revision only goes back when its report and all its figures are removed, that the lines add up to the figures, that a new batch has only tracks from the catalog and reports that are clear, and how a stop or a movement may be undone. Nothing checks the rest of invariants.stet as the server runs.
+COLLECT and ACK are also proved never to panic over the state of a line or a batch, which would block the feed. That leaves out the store's checks on itself, and overflow, which the limits on a report are only tested to prevent. A full memory or disk can still block the feed.
 
-The rest is only tested: reading requests, passing them to the commands and writing replies, the counts that REPORT, TRACK, MATCH, APPROVE and WITHDRAW return, the list that REPORTS gives, that REPORT and MATCH leave a rejected line held if its amount stays the same, the time limits and `ERR busy`, running out of memory, clients that act at once, and that what was confirmed survives a crash, a power loss or a full disk. src/model.tests compares random histories with a slow model, test/run.stet takes the most clients and the largest reports through the built server, test/stops.stet stops and approves a full report there, test/withdrawals.stet withdraws one, and test/memory.stet runs it out of memory.
+Which lines count as rejected is only tested: that an ACK holds just the lines that it rejects, and that they stay held until they're released or withdrawn, or their amount changes.
+
+Some of the proved rules are also checked on every change, before it's saved: that batches and acknowledgments never change and have the same totals, that a revision only goes back when its report and all its figures are removed, that the lines add up to the figures, that a new batch has only tracks from the catalog and reports that are clear, and how a stop or a movement may be undone. Nothing checks the rest of invariants.stet as the server runs.
+
+The rest is only tested: reading requests, passing them to the commands and writing replies, the counts that REPORT, TRACK, MATCH, APPROVE and WITHDRAW return, the list that REPORTS gives, the time limits and `ERR busy`, running out of memory, clients that act at once, and that what was confirmed survives a crash, a power loss or a full disk. src/model.tests compares random histories with a slow model, test/run.stet takes the most clients and the largest reports through the built server, test/stops.stet stops and approves a full report there, test/withdrawals.stet withdraws one, and test/memory.stet runs it out of memory.
 
 ## Size
 The books are kept in memory as well as on disk, and nothing expires. Half a million lines take about 250 MB. A report is saved as one change, which other changes wait for. A full one takes one to three seconds, or about ten if it renames every line with the longest names. Stopping or approving a report rewrites all of its rows, which takes about a second for a full one. While it's saved it needs about 200 MB more, or 650 MB in that worst case. Withdrawing a full report takes up to about four seconds, and about as much memory as saving it did. The server uses up to three quarters of `STET_MEMORY`, or of the machine's memory, and refuses a change that doesn't fit. Give it at least 128 MB, or full books may leave no room for a long reply.
