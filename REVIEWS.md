@@ -9,7 +9,7 @@ All of it was against the built server.
 - **Races.** Twelve clients reported, matched, approved, withdrew and collected at once, while the server was killed every few seconds. None of 17,816 batches changed, and the totals always balanced. A full report whose withdrawal was interrupted by a kill came back whole or not at all.
 - **Odd text.** Names that look like END lines or HTTP, signs, the largest numbers, bad UTF-8, CR LF, requests that are cut off, and a bad line deep in a 20 MB report.
 - **Size.** A report of 100,000 lines was paged, rejected, stopped, approved, reversed and withdrawn, and no request took over 7 s. Books of 1.1 million lines reopened in 12 s. Thirty full reports at once were all taken, and one behind eight slow senders got `ERR busy`.
-- **Storage.** Full memory, a file that can't grow, a damaged or missing file, a folder replaced while in use, and a second server through a link. Each was refused with nothing lost. A file that's cut short is gap 1 below.
+- **Storage.** Full memory, a file that can't grow, a damaged or missing file, a folder replaced while in use, and a second server through a link. The server refused the change, or refused to start, and gave no wrong answer. A file that's cut short is gap 1 below.
 
 ### Gaps for the owner to decide
 Each was seen, and could hurt a user. NOTES.md already asks about 2 to 4.
