@@ -850,3 +850,60 @@ test "of two withdrawals, a revision and a collection at once, no batch has a wi
     expect send("auditor", "TOTALS") == "OK reported 9 9 accepted 0 0 pending 9 9 held 0 0"
   })
 }
+
+// ## Late copies of a withdrawn revision
+
+fn send_january_report() {
+  expect send("editor", "TRACK A\nTRACK B") == "OK 0\nOK 0"
+  expect revise_january(1, ["US 1000 400 A"]) == "OK 1"
+}
+
+fn revise_january(revision: Int, lines: [Str]) -> Text { revise(revision, lines, month: "2027-01") }
+
+const january_report: Str = "REPORT 2027-01 tide 1\nUS 1000 400 A\nEND 1 1000 400"
+
+test "a report for the wrong month doesn't come back once it's withdrawn, even after a crash" {
+  with_server(() => {
+    send_january_report()
+    expect send("owner", "WITHDRAW 2027-01 tide 1") == "OK 1"
+    expect revise(1, ["US 1000 400 A"], month: "2027-02") == "OK 1"
+
+    power_loss()
+    start([])
+    expect send("later", january_report) == "ERR withdrawn"
+    expect send("later", "REPORT 2027-01 tide 1\nUS 1000 400 A\nEND 1 1000 401")
+      == "ERR wrong_totals"
+    expect send("later", "REPORTS") == "2027-02 tide 1 0 CLEAR\nEND 1"
+    expect send("later", "COLLECT") == "BATCH 1\n1 2027-02 tide US 1000 400 A\nEND 1 1000 400"
+    expect send("later", "REPORT 2027-01 wave 1\nUS 1000 400 A\nEND 1 1000 400") == "OK 1"
+  })
+}
+
+test "a withdrawn revision is known by its number and totals, and others are still taken" {
+  with_server(() => {
+    send_january_report()
+    expect send("owner", "WITHDRAW 2027-01 tide 1") == "OK 1"
+    expect revise_january(1, ["US 1000 401 A"]) == "OK 1"
+    expect revise_january(1, ["US 1000 400 A"]) == "ERR withdrawn"
+
+    expect send("owner", "WITHDRAW 2027-01 tide 1") == "OK 1"
+    expect revise_january(1, ["US 1000 401 A"]) == "ERR withdrawn"
+    expect revise_january(1, ["DE 600 300 B", "US 400 100 A"]) == "ERR withdrawn"
+    expect revise_january(2, ["US 1000 400 A"]) == "OK 1"
+    expect revise_january(1, ["US 1000 400 A"]) == "ERR withdrawn"
+    expect send("auditor", "TOTALS")
+      == "OK reported 1000 400 accepted 0 0 pending 1000 400 held 0 0"
+  })
+}
+
+test "a mistyped revision stays gone, and the one before it can be sent again" {
+  with_server(() => {
+    send_january_report()
+    expect revise_january(20270107, ["US 1100 440 A"]) == "OK 1"
+    expect send("owner", "WITHDRAW 2027-01 tide 20270107") == "OK 1"
+    expect revise_january(1, ["US 1000 400 A"]) == "OK 1"
+    expect revise_january(2, ["US 900 360 A"]) == "OK 1"
+    expect revise_january(20270107, ["US 1100 440 A"]) == "ERR withdrawn"
+    expect send("owner", "REPORTS") == "2027-01 tide 2 0 CLEAR\nEND 1"
+  })
+}
