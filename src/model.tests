@@ -44,6 +44,7 @@ type Model {
   limits: Map<Service, Int> = Map(),
   movements: Map<ReportId, Int> = Map(),
   stopped: Set<ReportId> = Set(),
+  withdrawn: List<(Header, List<Line>)> = [],
 }
 
 fn every_item() -> List<Item> {
@@ -113,6 +114,10 @@ fn Model.figure_count(self, service: Service, name: TrackName) -> Int {
   })
 }
 
+fn Model.is_withdrawn(self, header: Header, amount: Amount) -> Bool {
+  @withdrawn.any(((was, lines)) => was == header and total(as_written(was.id, lines)) == amount)
+}
+
 // ## Steps
 
 fn send_report(edit state: State, edit model: Model) {
@@ -130,13 +135,38 @@ fn send_report(edit state: State, edit model: Model) {
     })
   }
 
-  var report = Report(Header { id, revision })
+  submit(edit state, edit model, Header { id, revision }, lines)
+}
+
+// Sends a withdrawn revision's lines again, sometimes with something changed.
+fn send_late_copy(edit state: State, edit model: Model) {
+  if model.withdrawn.is_empty() { return }
+  (was, sent) = sim.one_of(model.withdrawn)
+  var header = copy was, lines = copy sent
+  match Sim.below(8) {
+    0 => header.id = sim.one_of(report_ids)
+    1 => header.revision += 1
+    2 => lines.push(Line { territory: "US", plays: 1, cents: 0, track: "A" })
+    3 => lines.push(Line { territory: "US", plays: 0, cents: 1, track: "A" })
+    4 => for edit line in lines { line.track = sim.one_of(track_names) }
+    else => {}
+  }
+
+  submit(edit state, edit model, header, lines)
+}
+
+fn submit(edit state: State, edit model: Model, header: Header, lines: List<Line>) {
+  (id, revision) = (header.id, header.revision)
+  (latest, latest_lines) = model.latest.get(id) else (0, [])
+  var report = Report(header)
   for line in lines { report.add(line) }
   (earlier, later) = (as_written(id, latest_lines), as_written(id, lines))
   totals = ControlTotals { lines: lines.size, amount: total(later) }
   changed = every_item().count(item => total_for(earlier, item) != total_for(later, item))
 
-  if revision < latest {
+  if model.is_withdrawn(header, totals.amount) {
+    expect intake.submit(edit state, report, totals) fails :withdrawn
+  } else if revision < latest {
     expect intake.submit(edit state, report, totals) fails :stale
   } else if revision == latest and changed > 0 {
     expect intake.submit(edit state, report, totals) fails :conflict
@@ -174,7 +204,7 @@ fn approve(edit state: State, edit model: Model, id: ReportId, offset: Int = 0) 
 
 fn withdraw(edit state: State, edit model: Model) {
   id = sim.one_of(report_ids)
-  latest = model.latest.get(id)?.0 else 0
+  (latest, lines) = model.latest.get(id) else (0, [])
   header = Header { id, revision: max(1, latest + sim.one_of([0, 0, 0, -1, 1])) }
   is_booked = every_item().any(item => item.0 == id and total_for(model.booked, item) != nothing)
   if latest == 0 {
@@ -188,6 +218,7 @@ fn withdraw(edit state: State, edit model: Model) {
   } else {
     dropped = model.unsent().count(entry => entry.0.0 == id)
     expect withdrawals.withdraw(edit state, header) == dropped
+    model.withdrawn.push((header, lines))
     _ = model.latest.swap_remove(id)
     _ = model.movements.swap_remove(id)
     model.rejected.retain((item, _) => item.0 != id)
@@ -356,7 +387,7 @@ test "the server agrees with the model, and in the end the accountants have the 
     var state = State {}, model = Model {}
     for _ in 0..100 {
       before = copy state
-      match Sim.below(16) {
+      match Sim.below(17) {
         0..=3 => send_report(edit state, edit model)
         4..=6 => collect(edit state, edit model)
         7..=8 => acknowledge(edit state, edit model)
@@ -366,6 +397,7 @@ test "the server agrees with the model, and in the end the accountants have the 
         12..=13 =>
           approve(edit state, edit model, sim.one_of(report_ids), sim.one_of([0, 0, -1, 1]))
         14 => withdraw(edit state, edit model)
+        15 => send_late_copy(edit state, edit model)
         else => release(edit state, edit model, () => Sim.below(4) > 0)
       }
 

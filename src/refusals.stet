@@ -2,6 +2,7 @@
 // changes.
 pub type Refusal =
   | wrong_totals    // The END line doesn't match the report or the batch.
+  | withdrawn       // A revision with this number and these totals has been withdrawn.
   | stale           // The server has a later revision of the report.
   | conflict        // The server has this revision, with other figures.
   | no_such_batch   // No batch has that id.
