@@ -17,6 +17,7 @@
 9. Stopping and approving change no amount, so rule 3 holds through both.
 10. A withdrawal changes no other report, and a refused one changes nothing.
 11. Nothing but a withdrawal lets a report's revision go back.
+12. A revision that's been withdrawn is never taken again with the same number and totals, even after a crash, and refusing it changes nothing.
 
 ## Other rules
 - A report's lines for the same name and territory are added together. Their order doesn't matter, and a line that's left out counts as zero.
@@ -40,7 +41,8 @@
 
 ### Withdrawals
 - A withdrawal names a report's latest revision, and removes the report with all of its revisions. Its pending and held lines are dropped, and their rejections are forgotten. Tracks, matches, the service's limit and sealed batches stay.
-- The next report for that month and service is the first one received, whatever its revision and even with the same figures. So its movement starts at 0.
+- The revision that a withdrawal named is remembered for good. A report with its month, service, number, total plays and total cents gets `withdrawn`, whatever its lines and however many. That comes after `wrong_totals`, and before `stale` and `conflict`.
+- Any other report for that month and service is then the first one received, even with the same figures under another number. So its movement starts at 0.
 - A report can't be withdrawn while any of its tracks has an amount accepted in some territory, or a line in the batch that's out. Lines that were rejected, or accepted and then reversed in full, don't count.
 - A stopped report can't be withdrawn, even if it has no lines.
 - The refusals come in this order: `no_such_report`, `wrong_revision`, `collected`, `stopped`.

@@ -81,6 +81,8 @@ A report that was sent by mistake can be withdrawn, unless it's stopped or the a
     WITHDRAW 2026-12 tide 20270107
         OK 1
 
+A late copy of that revision then gets `ERR withdrawn`, for good. So does any report with the same month, service, revision, total plays and total cents, since nobody can tell it from a late copy. To put the figures back on purpose, use another revision number. Only the revision that a WITHDRAW named is remembered, so a late copy of an earlier one can still be taken. Withdrawals from before the server had `ERR withdrawn` aren't remembered at all.
+
 ## The protocol
 Lines are UTF-8, and end with LF or CR LF. Fields are separated by one space. A `name` or a `reason` may have spaces, and takes the rest of its line.
 
@@ -100,7 +102,7 @@ Lines are UTF-8, and end with LF or CR LF. Fields are separated by one space. A 
 | `REPORTS [month service]` | `month service revision movement state` for each, then `END n` | Lists up to 1,000 reports, by month and then service. The state is `CLEAR` or `STOPPED`. For the next page, name the last one. |
 | `PREVIEW month service` | `PREVIEW revision`, then `lines plays cents id` for each track, then `END lines plays cents` | Sums a report's stopped lines by track. The largest cents come first, ignoring sign, and ties go by id. It lists up to 1,000 tracks, and END covers all of the stopped lines. |
 | `APPROVE month service revision` | `OK n` | Clears a stopped report, makes its n stopped lines pending and sets its movement to 0. |
-| `WITHDRAW month service revision` | `OK n` | Removes a report with all of its revisions, and drops its n pending and held lines. The next report for that month and service is taken as the first. |
+| `WITHDRAW month service revision` | `OK n` | Removes a report with all of its revisions, and drops its n pending and held lines. That revision is refused from then on, if it has the same totals. Any other report for that month and service is taken as the first. |
 
 A batch is `BATCH number`, then `line month service territory plays cents id` for each adjustment, then `END lines plays cents`. A held line is `STOPPED month service territory plays cents id`, `UNMATCHED month service territory plays cents name` or `REJECTED month service territory plays cents id reason`.
 
@@ -109,6 +111,7 @@ A month is written `2026-11`, and a territory is two capital letters. A service 
 | `ERR …` | Why |
 |-|-|
 | `wrong_totals` | The END line doesn't match the report or the batch. |
+| `withdrawn` | A revision of the report with this number, and the same total plays and cents, has been withdrawn. |
 | `stale` | The server has a later revision of the report. |
 | `conflict` | The server has this revision, with other figures. |
 | `acknowledged` | The batch was already acknowledged, with other rejections. |

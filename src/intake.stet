@@ -19,6 +19,8 @@ pub fn submit(edit state: State, report: Report, totals: ControlTotals) -> Size 
     if item.0 == id { (old state).reported(item) == report.figure(item) }
   }
 
+  spec is_withdrawn = (old state).withdrawals.has(report.header.fingerprint(report.totals.amount))
+
   claim if is_sound(old state) { is_sound(state) }
   claim leaves_sent_alone(old state, state) and stays_balanced(old state, state)
 
@@ -62,12 +64,18 @@ pub fn submit(edit state: State, report: Report, totals: ControlTotals) -> Size 
 
   claim succeeds
     == (totals == report.totals
+      and not is_withdrawn
       and (report.header.revision > last_revision
         or (report.header.revision == last_revision and is_identical)))
+
+  claim if fails { identical(state, old state) }
+  claim identical(state.withdrawals, old state.withdrawals)
 
   if totals != report.totals { fail Refusal.wrong_totals }
 
   header = report.header
+  if state.withdrawals.has(header.fingerprint(totals.amount)) { fail Refusal.withdrawn }
+
   latest = state.reports.get(header.id)?.revision else 0
   if header.revision < latest { fail Refusal.stale }
 

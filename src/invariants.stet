@@ -5,8 +5,9 @@ import ./amounts { Amount, nothing }
 import ./batches { Acknowledgment, Batch, BatchId, Line }
 import ./names { Item, ReportId, Service, TrackId, TrackName }
 import ./positions { Status }
+import ./reports { Fingerprint }
 import ./state { State }
-import ./sums { Total }
+import ./sums { Total, exact }
 
 pub spec fn is_sound(state: State) -> Bool {
   figures_are_filed(state)
@@ -103,6 +104,17 @@ pub spec fn keeps_revisions(before: State, after: State) -> Bool {
   every id: ReportId {
     (before.reports.row(id)?.revision else 0) <= (after.reports.row(id)?.revision else 0)
   }
+}
+
+// ## Withdrawals
+
+// Whether the key has the report's latest revision, and what its stored figures add up to.
+pub spec fn is_latest(state: State, id: ReportId, key: Fingerprint) -> Bool {
+  stored = sums.total(state.figures.contents(), id, figure => exact(figure.amount))
+  key.id == id
+    and state.reports.row(id)?.revision == key.revision
+    and key.plays == stored.plays
+    and key.cents == stored.cents
 }
 
 // ## Batches

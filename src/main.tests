@@ -459,7 +459,12 @@ test "revisions, a match and an acknowledgment that arrive at once leave the lat
 // ## Large corrections
 
 // Sends a revision of one of tide's reports, with the right totals.
-fn revise(revision: Int, lines: [Str], month: Str = "2026-11") -> Text {
+fn revise(
+  revision: Int,
+  lines: [Str],
+  month: Str = "2026-11",
+  connection: Str = "service",
+) -> Text {
   var request = "REPORT {month} tide {revision}\n", plays = 0, cents = 0
   for line in lines {
     parsed = protocol.parse_report_line(line) else panic("a bad line")
@@ -468,7 +473,7 @@ fn revise(revision: Int, lines: [Str], month: Str = "2026-11") -> Text {
     cents += parsed.cents
   }
 
-  send("service", "{request}END {lines.size} {plays} {cents}")
+  send(connection, "{request}END {lines.size} {plays} {cents}")
 }
 
 const limited_batch: Str = """
@@ -822,6 +827,7 @@ test "whatever fails, a withdrawal is kept whole if it was confirmed" {
     retry = send("later", "WITHDRAW 2026-12 tide 1")
     expect retry == "ERR no_such_report" or (retry == "OK 3" and reply != retry)
     if reply == "ERR not_saved" { expect retry == "OK 3" }
+    expect revise(1, mistaken_lines, month: "2026-12", connection: "later") == "ERR withdrawn"
     expect send("later", "REPORTS\nTOTALS") == "END 0\n{empty_books}"
   })
 }
@@ -905,5 +911,18 @@ test "a mistyped revision stays gone, and the one before it can be sent again" {
     expect revise_january(2, ["US 900 360 A"]) == "OK 1"
     expect revise_january(20270107, ["US 1100 440 A"]) == "ERR withdrawn"
     expect send("owner", "REPORTS") == "2027-01 tide 2 0 CLEAR\nEND 1"
+  })
+}
+
+test "a report stays withdrawn, whether its copies arrive just before the withdrawal or after" {
+  with_server(() => {
+    send_january_report()
+    requests: List<Str> = [january_report, "WITHDRAW 2027-01 tide 1", january_report]
+    answers =
+      simulate(only: [], () => tasks.map_index(requests.size, i => send("client-{i}", requests[i])))
+
+    expect answers[1] == "OK 1"
+    expect [0, 2].all(i => answers[i] is "OK 0" | "ERR withdrawn")
+    expect send("auditor", "REPORTS\nTOTALS") == "END 0\n{empty_books}"
   })
 }

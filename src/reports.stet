@@ -14,6 +14,18 @@ pub type Revision = Int where it >= 1
 pub data Header { id: ReportId, revision: Revision }
 pub data Line { territory: Territory, plays: Plays, cents: Cents, track: TrackName }
 
+// All that's kept of a withdrawn revision, to know a late copy by. The numbers are its totals.
+pub data Fingerprint { id: ReportId, revision: Revision, plays: Int, cents: Int }
+
+pub Fingerprint is Ordered
+
+pub fn Header.fingerprint(self, total: Amount) -> Fingerprint {
+  claim result.id == @id and result.revision == @revision
+  claim result.plays == total.plays and result.cents == total.cents
+
+  Fingerprint { id: @id, revision: @revision, plays: total.plays, cents: total.cents }
+}
+
 pub type Report {
   pub readonly header: Header,
   pub readonly figures: Map<Item, Amount> = Map(),

@@ -7,10 +7,11 @@ import ./invariants
 import ./names { Item, ReportId, Service, TrackId, TrackName }
 import ./positions { Position }
 import ./refusals { Refusal }
-import ./reports { Revision }
+import ./reports { Fingerprint, Revision }
 
 pub data Track {}
 pub data Match { track: TrackId }
+pub data Withdrawal {}
 
 // In cents. Any number of revisions may add to it, so an Int isn't enough.
 pub type Movement = i128 where it >= 0
@@ -57,6 +58,7 @@ pub type State {
   pub batches: store.Table<BatchId, Batch> = store.Table(),
   pub acknowledgments: store.Table<BatchId, Acknowledgment> = store.Table(),
   pub limits: store.Table<Service, Limit> = store.Table(),
+  pub withdrawals: store.Table<Fingerprint, Withdrawal> = store.Table(),
 }
 
 pub State is store.Tables
@@ -77,6 +79,10 @@ pub State is saved_state.Stored {
 
     kept_revisions_rise = tx.keeps_rule("only a withdrawal takes a revision back", revisions_rise)
     proved require kept_revisions_rise
+
+    withdrawals_stay = after.withdrawals.all_old_rows(before.withdrawals, _ => false)
+    kept_withdrawals_stay = tx.keeps_rule("a withdrawal is never forgotten", withdrawals_stay)
+    proved require kept_withdrawals_stay
 
     // Otherwise a revision could clear itself, or wipe out the movement that came before it.
     stops_stay = after.reports.all_changes(before.reports, (_, earlier, later) => {

@@ -4,6 +4,7 @@ import ./helpers {
   acknowledge_open, amount, collect_lines, is_allowed, item, november, send_report,
   state_with_tracks,
 }
+import ./withdrawals
 
 fn state_with_report() -> State {
   var state = state_with_tracks(["A", "B"])
@@ -115,5 +116,15 @@ test "a batch can't have a track that isn't in the catalog" {
   before = state_with_report()
   var after = copy before
   after.batches.insert(1, Batch([batches.Line { item: item("Unknown"), amount: amount(1, 1) }]))
+  expect not is_allowed(before, after)
+}
+
+test "a withdrawal can't be forgotten" {
+  var before = state_with_report()
+  header = reports.Header { id: november, revision: 1 }
+  _ = withdrawals.withdraw(edit before, header)
+
+  var after = copy before
+  after.withdrawals.remove(header.fingerprint(amount(17, 7)))
   expect not is_allowed(before, after)
 }

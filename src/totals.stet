@@ -71,7 +71,7 @@ pub fn add_up(state: State, only: ReportId?) -> Totals {
   totals
 }
 
-fn add_up_figures(state: State, only: ReportId?) -> Sum {
+pub fn add_up_figures(state: State, only: ReportId?) -> Sum {
   spec figures = state.figures.contents()
   claim result.exact() == total(figures, only, figure => exact(figure.amount))
 

@@ -1,5 +1,5 @@
 // Takes back a report that was sent by mistake.
-import ./amounts { nothing }
+import ./amounts { Amount, nothing }
 import ./balance
 import ./intake
 import ./invariants {
@@ -8,10 +8,12 @@ import ./invariants {
 }
 import ./names { Item, ReportId }
 import ./refusals { Refusal }
-import ./reports { Header }
-import ./state { State, stays_balanced }
+import ./reports { Fingerprint, Header }
+import ./state { State, Withdrawal, stays_balanced }
+import ./totals
 
 // Removes a report with all of its revisions, and returns how many pending and held lines it had.
+// Only the fingerprint of the latest revision is kept.
 pub fn withdraw(edit state: State, header: Header) -> Size fails Refusal {
   spec id = header.id
   claim if is_sound(old state) { is_sound(state) }
@@ -22,11 +24,19 @@ pub fn withdraw(edit state: State, header: Header) -> Size fails Refusal {
       and is_uncollected(old state, id))
   claim if fails { identical(state, old state) }
 
-  // Nothing of the report is left, so the next one is the first.
+  // No revision or line of the report is left, so the next one is the first.
   claim if succeeds { state.reports.row(id) is none and has_no_figures(state, id) }
   claim if succeeds and is_sound(old state) {
     every item: Item {
       if item.0 == id { state.positions.row(item) is none }
+    }
+  }
+
+  // It's remembered by what its figures added up to, and nothing else is added or forgotten.
+  claim if succeeds {
+    every key: Fingerprint {
+      state.withdrawals.has(key)
+        == ((old state).withdrawals.has(key) or invariants.is_latest(old state, id, key))
     }
   }
 
@@ -57,6 +67,11 @@ pub fn withdraw(edit state: State, header: Header) -> Size fails Refusal {
 
   // Sent again, its lines would count as a first revision, and need no approval.
   if latest.is_stopped { fail Refusal.stopped }
+
+  // A report's limits keep its totals within an Int.
+  sum = totals.add_up_figures(state, header.id)
+  total = Amount { plays: Int(sum.plays), cents: Int(sum.cents) }
+  state.withdrawals.put(header.fingerprint(total), Withdrawal {})
 
   remove_figures(edit state, header.id)
   prove if is_sound(old state) {

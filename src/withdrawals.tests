@@ -73,3 +73,19 @@ test "a stopped report can be withdrawn only once it's approved" {
   expect stops.approve(edit state, revision(3)) == 0
   expect withdraw(edit state, revision(3)) == 0
 }
+
+test "a late copy is known by all of its lines, whether they were pending, held or cancelled out" {
+  var state = state_with_tracks(["A"])
+  lines: List<Str> = each(
+    [],
+    ["US 0 5 A", "US 0 -5 A"],
+    ["US 10 4 A", "DE 3 -9 Song"],
+    ["US 10000000000 -10000000000 A", "US 10000000000 -10000000000 A"],
+  )
+  _ = send_report(edit state, 1, lines)
+  _ = collect_lines(edit state)
+  if state.open_batch() is not none { acknowledge_open(edit state, rejected: [1]) }
+  _ = withdraw(edit state, revision(1))
+  expect send_report(edit state, 1, lines) fails :withdrawn
+  expect send_report(edit state, 1, lines + ["US 0 0 A"]) fails :withdrawn
+}

@@ -16,6 +16,7 @@ fn withdraw_a_full_report(port: net.Port) {
 fn send_it_again(port: net.Port) {
   var client = Client(port)
   other = amount_of(100)
+  client.check(full_report(Int.max_value()), "ERR withdrawn")
   client.check("TOTALS", "OK reported {other} accepted 0 0 pending 0 0 held {other}")
   client.check(full_report(1), "OK 100000")
 }
