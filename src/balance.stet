@@ -1,10 +1,11 @@
 // Proves what follows from each position's being the sum of its figures. None of this runs.
-import ./amounts { nothing }
+import ./amounts { Amount, nothing }
 import ./invariants {
   figures_are_filed, is_balanced, is_known, is_sound, is_unmatched, position_for,
 }
 import ./names { Item, ReportId }
 import ./positions { Position }
+import ./reports { Report }
 import ./state { Figure, State }
 import ./sums { Total, exact, is_in, total }
 
@@ -129,4 +130,40 @@ proof fn add_position(rows: SpecMap<Item, Position>, keys: [Item], key: Item) {
   others = rows.without(key).entry_list()
   prove every row in others { row.key != key }
   prove positions_for(others, keys + [key]) == positions_for(others, keys)
+}
+
+// Once a report is stored, its figures add up to its control totals.
+pub proof fn figures_add_up(state: State, report: Report) {
+  spec id = report.header.id
+
+  require every item: Item {
+    if item.0 == id { state.reported(item) == report.figure(item) }
+  }
+
+  claim total(state.figures.contents(), id, figure => exact(figure.amount))
+    == exact(report.totals.amount)
+
+  same_figures_add_up(state.figures.contents(), SpecMap.of(report.figures), id)
+}
+
+// Takes the sent figures away one at a time, from both sides.
+proof fn same_figures_add_up(
+  stored: SpecMap<Item, Figure>,
+  sent: SpecMap<Item, Amount>,
+  id: ReportId,
+) {
+  require every item: Item {
+    if item.0 == id {
+      (stored.get(item)?.amount else nothing) == (sent.get(item) else nothing)
+    }
+  }
+
+  claim total(stored, id, figure => exact(figure.amount)) == total(sent, id, exact)
+  decreases sent.size()
+
+  if sent.entry_list().last() is some(row) {
+    same_figures_add_up(stored.without(row.key), sent.without(row.key), id)
+  } else {
+    prove every row in stored.entry_list() { stored.get(row.key) == row.value }
+  }
 }

@@ -1,5 +1,6 @@
 // Compares each report with the revision before it, and queues the differences.
 import ./amounts { Amount, ControlTotals, nothing }
+import ./balance
 import ./invariants {
   catalog_decides, figures_are_filed, is_balanced, is_filed, is_sound, is_stopped, position_for,
   leaves_sent_alone, stops_decide,
@@ -7,7 +8,7 @@ import ./invariants {
 import ./names { Item }
 import ./positions { Position }
 import ./refusals { Refusal }
-import ./reports { Report }
+import ./reports { Fingerprint, Report }
 import ./state { Figure, State, stays_balanced }
 import ./stops
 
@@ -67,6 +68,18 @@ pub fn submit(edit state: State, report: Report, totals: ControlTotals) -> Size 
       and not is_withdrawn
       and (report.header.revision > last_revision
         or (report.header.revision == last_revision and is_identical)))
+
+  // The books never take in a revision that was withdrawn. A withdrawal goes by the stored figures,
+  // so this also says that those add up to the totals which a copy of the report will have.
+  claim if succeeds {
+    every key: Fingerprint {
+      if invariants.is_latest(state, id, key) {
+        key == report.header.fingerprint(totals.amount) and not state.withdrawals.has(key)
+      }
+    }
+  } by {
+    balance.figures_add_up(state, report)
+  }
 
   claim if fails { identical(state, old state) }
   claim identical(state.withdrawals, old state.withdrawals)
