@@ -926,3 +926,41 @@ test "a report stays withdrawn, whether its copies arrive just before the withdr
     expect send("auditor", "REPORTS\nTOTALS") == "END 0\n{empty_books}"
   })
 }
+
+// ## Unmatched lines in a preview
+
+test "a preview shows the money of a renamed track, before and after it's matched" {
+  with_server(() => {
+    send_january_report()
+    expect send("accountant", "COLLECT") == "BATCH 1\n1 2027-01 tide US 1000 400 A\nEND 1 1000 400"
+    expect send("accountant", "ACK 1\nEND 1 1000 400") == "OK 1 1000 400"
+    expect send("owner", "LIMIT tide 100") == "OK"
+    expect revise_january(2, ["US 1000 90000 A (Live)"]) == "OK 2 STOPPED"
+    expect send("owner", "PREVIEW 2027-01 tide")
+      == "PREVIEW 2\n1 -1000 -400 A\nUNMATCHED 1 1000 90000\nEND 1 -1000 -400"
+
+    expect send("editor", "MATCH tide A A (Live)") == "OK 1"
+    expect send("owner", "PREVIEW 2027-01 tide") == "PREVIEW 2\n1 0 89600 A\nEND 1 0 89600"
+  })
+}
+
+test "a preview counts just its own report's unmatched lines, from any revision" {
+  with_server(() => {
+    send_january_report()
+    expect revise_january(2, ["US 1000 400 A", "DE 50 20 Song"]) == "OK 1"
+    expect send("service", "REPORT 2027-01 wave 1\nUS 5 2 Song\nEND 1 5 2") == "OK 1"
+    expect send("owner", "LIMIT tide 100") == "OK"
+    expect revise_january(3, ["DE 50 20 Song", "US 0 -20 Song"]) == "OK 2 STOPPED"
+    expect send("owner", "PREVIEW 2027-01 tide") == "PREVIEW 3\nUNMATCHED 2 50 0\nEND 0 0 0"
+    expect send("owner", "APPROVE 2027-01 tide 3") == "OK 0"
+  })
+}
+
+test "a preview shows unmatched lines that add up to nothing" {
+  with_server(() => {
+    send_january_report()
+    expect send("owner", "LIMIT tide 100") == "OK"
+    expect revise_january(2, ["US 0 900 Song", "US 0 -900 Tune"]) == "OK 3 STOPPED"
+    expect send("owner", "PREVIEW 2027-01 tide") == "PREVIEW 2\nUNMATCHED 2 0 0\nEND 0 0 0"
+  })
+}
