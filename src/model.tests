@@ -10,6 +10,7 @@ import ./helpers { is_allowed }
 import ./intake
 import ./names { Item, Reason, ReportId, Service, Territory, TrackId, TrackName }
 import ./preview { Preview, Tally, TrackTally }
+import ./replies
 import ./reports { Header, Line, Report }
 import ./state { Latest, Limit, State }
 import ./stops
@@ -337,7 +338,27 @@ fn expect_preview(state: State, model: Model, id: ReportId) {
     tracks: tracks.sorted_by(entry => -entry.tally.sum.cents.abs()),
     total: Tally { lines: stopped.size, sum: sum_of(stopped, id) },
   }
+
+  expect_nothing_hidden(state, id)
 }
+
+// Approves the report on a copy of the books, and then recognizes every name. What that makes
+// pending has to be what the approver was shown, in the reply's lines that aren't about one track.
+fn expect_nothing_hidden(state: State, id: ReportId) {
+  shown = preview.of_report(state, id)
+  var expected = totals.add_up(state, id).pending
+  for line in replies.preview(shown).lines() {
+    ["UNMATCHED" | "END", _, plays, cents] = line.words().list() else continue
+    expected.add(Amount { plays: number(plays), cents: number(cents) })
+  }
+
+  var later = copy state
+  _ = stops.approve(edit later, Header { id, revision: shown.revision })
+  for name in track_names { _ = catalog.add_track(edit later, "{name}") }
+  expect totals.add_up(later, id).pending == expected
+}
+
+fn number(text: Str) -> Int { text.to_int() else panic("the reply has a bad number") }
 
 fn expect_agreement(state: State, model: Model) {
   sealed =
