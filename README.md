@@ -67,7 +67,7 @@ The service is given a limit, and then sends a revision that has lost a line:
         1 -900 -360 USABC2600001
         END 1 -900 -360
 
-Nothing of that report enters a batch until someone approves it. If the revision is wrong, wait for the service to correct it, and approve that one. If it's right:
+Nothing of that report enters a batch until someone approves it. If the revision is wrong, wait for the service to correct it, and approve that one. Look at any `UNMATCHED` line of the preview too, since that money needs no second approval once its names are matched. If the revision is right:
 
     APPROVE 2026-11 tide 3
         OK 1
@@ -100,7 +100,7 @@ Lines are UTF-8, and end with LF or CR LF. Fields are separated by one space. A 
 | `LIMIT service cents` or `LIMIT service none` | `OK` | Sets or removes a service's limit. A revision that adds to a report's movement, and leaves it over the limit, stops the report. |
 | `LIMIT service` | `OK cents` or `OK none` | Reads the limit. |
 | `REPORTS [month service]` | `month service revision movement state` for each, then `END n` | Lists up to 1,000 reports, by month and then service. The state is `CLEAR` or `STOPPED`. For the next page, name the last one. |
-| `PREVIEW month service` | `PREVIEW revision`, then `lines plays cents id` for each track, then `END lines plays cents` | Sums a report's stopped lines by track. The largest cents come first, ignoring sign, and ties go by id. It lists up to 1,000 tracks, and END covers all of the stopped lines. |
+| `PREVIEW month service` | `PREVIEW revision`, then `lines plays cents id` for each track, then `UNMATCHED lines plays cents` if the report has unmatched lines, then `END lines plays cents` | Sums a report's stopped lines by track. The largest cents come first, ignoring sign, and ties go by id. It lists up to 1,000 tracks, and END covers all of the stopped lines. UNMATCHED counts and sums all that HELD lists as unmatched for the report, which END leaves out. |
 | `APPROVE month service revision` | `OK n` | Clears a stopped report, makes its n stopped lines pending and sets its movement to 0. |
 | `WITHDRAW month service revision` | `OK n` | Removes a report with all of its revisions, and drops its n pending and held lines. That revision is refused from then on, if it has the same totals. Any other report for that month and service is taken as the first. |
 
@@ -148,7 +148,7 @@ Of each command:
 - **LIMIT:** It sets or removes that service's limit, and changes nothing else. No other command changes a limit, and only REPORT, APPROVE and WITHDRAW change a movement or a stop, each of just its own report.
 - **APPROVE:** It's taken exactly when the report is stopped and the revision is its latest. The report is then clear at movement 0, its stopped lines are pending, and every other line is as it was. No amount changes.
 - **WITHDRAW:** It's taken exactly when it names the latest revision of a clear report that has nothing in the open batch, and nothing accepted that hasn't been reversed. No revision or figure of that report is then left, and no pending or held line. Other reports, the tracks, the matches, the limits, the batches and what's accepted are as they were. A refused one changes nothing. Which error it gets is only tested.
-- **PREVIEW:** It's answered exactly when the report is stopped. It has the latest revision, and its total plays and cents are those of all the stopped lines. Its counts of lines, and the tracks that it lists, are only tested.
+- **PREVIEW:** It's answered exactly when the report is stopped. It has the latest revision, and its total plays and cents are those of all the stopped lines. Its unmatched count, plays and cents are those of all the report's unmatched lines. Together they cover all that the report has yet to send, apart from rejected lines. Its counts of stopped lines, and the tracks that it lists, are only tested.
 - **TRACK and MATCH:** Afterwards, no line of that track, or of that service's name, still waits for a match. A match is taken exactly when its track is in the catalog, and applies to just that service and name. Neither these, nor REPORT or RELEASE, change a batch or what's accepted.
 - **COLLECT:** It gives the open batch if there is one, and otherwise seals one exactly when a line is pending. Each line is a pending one, and is exactly what's reported less what has been accepted. A batch that isn't full leaves no line pending, and a full one leaves the rest as they were. That the oldest go first is only tested.
 - **ACK:** A batch's first acknowledgment is taken exactly when its count and totals match and its rejected lines exist. It accepts just the other lines, and the reply has their count and totals. A refused or repeated one changes nothing. That an identical repeat gets `OK` is only tested.

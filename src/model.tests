@@ -327,6 +327,7 @@ fn expect_preview(state: State, model: Model, id: ReportId) {
   }
 
   stopped = model.unsent().filter(entry => entry.0.0 == id and model.cause(entry) == :stopped)
+  unmatched = model.unsent().filter(entry => entry.0.0 == id and model.cause(entry) == :unmatched)
   tracks = track_names.filter_map(track => {
     lines = stopped.filter(entry => entry.0.1 == track)
     if lines.is_empty() { return none }
@@ -336,6 +337,7 @@ fn expect_preview(state: State, model: Model, id: ReportId) {
   expect preview.of_report(state, id) == Preview {
     revision: model.latest.get(id)?.0 else panic("a stopped report has a revision"),
     tracks: tracks.sorted_by(entry => -entry.tally.sum.cents.abs()),
+    unmatched: Tally { lines: unmatched.size, sum: sum_of(unmatched, id) },
     total: Tally { lines: stopped.size, sum: sum_of(stopped, id) },
   }
 

@@ -19,6 +19,7 @@ test "a track's lines are summed, and it's listed even if they cancel out" {
       TrackTally { track: "B", tally: tally(1, 4, 1) },
       TrackTally { track: "A", tally: tally(2, 3, 0) },
     ],
+    unmatched: tally(1, 8, 99),
     total: tally(3, 7, 1),
   }
 }
@@ -26,6 +27,7 @@ test "a track's lines are summed, and it's listed even if they cancel out" {
 test "the largest cents come first, ignoring sign, and the total covers tracks that don't fit" {
   state = stopped_with([
     "US 1 5 A", "US 1 1 B", "US 1 -7 C", "US 1 -5 D", "DE 1 1 E", "US 1 8 E", "US 1 5 F",
+    "US 2 3 Aa", "US 4 5 Z",
   ])
   size: Size = each(1..=7)
   shown = of_report(state, november, size)
@@ -33,4 +35,5 @@ test "the largest cents come first, ignoring sign, and the total covers tracks t
   expect shown.tracks.map(entry => "{entry.track}") == order.first_items(size)
   expect shown.tracks[0].tally == tally(2, 2, 9)
   expect shown.total == tally(7, 7, 8)
+  expect shown.unmatched == tally(2, 6, 8)
 }

@@ -39,10 +39,11 @@ pub fn reports(page: [(ReportId, Latest)]) -> Text {
 pub fn preview(shown: Preview) -> Text {
   var reply = "PREVIEW {shown.revision}\n"
   for line in shown.tracks { reply.add("{tally(line.tally)} {line.track}\n") }
+  if shown.unmatched.lines > 0 { reply.add("UNMATCHED {tally(shown.unmatched)}\n") }
   reply + "END {tally(shown.total)}"
 }
 
-fn tally(stopped: Tally) -> Text { "{stopped.lines} {sum(stopped.sum)}" }
+fn tally(counted: Tally) -> Text { "{counted.lines} {sum(counted.sum)}" }
 
 pub fn sums(books: Totals) -> Text {
   "OK reported {sum(books.reported)} accepted {sum(books.accepted)} "

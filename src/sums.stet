@@ -28,6 +28,15 @@ pub spec fn total<V: Copy + Owned>(
   }
 }
 
+// Counts the report's rows that pass a test.
+pub spec fn count<V: Copy + Owned>(
+  rows: SpecMap<Item, V>,
+  id: ReportId,
+  passes: fn(V) -> Bool,
+) -> Int {
+  rows.entry_list().sum(row => if row.key.0 == id and passes(row.value) { 1 } else { 0 })
+}
+
 // Whether a walk has just the report's rows still to give, out of those that are left.
 pub spec fn is_walk_of<V: Copy + Owned>(
   to_come: SpecMap<Item, V>,

@@ -25,8 +25,13 @@ pub fn Client.ask(edit self, request: Str) -> Text {
 }
 
 pub fn Client.check(edit self, request: Str, expected: Str) {
-  reply = @ask(request)
-  if reply != expected { panic("expected {expected}, and got {reply}") }
+  @socket.add("{request}\n".bytes)
+  @check_next(expected)
+}
+
+pub fn Client.check_next(edit self, expected: Str) {
+  line = @read_line()
+  if line != expected { panic("expected {expected}, and got {line}") }
 }
 
 // Returns a listing's END line.

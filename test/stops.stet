@@ -36,11 +36,22 @@ fn approve_a_full_report(port: net.Port) {
   client.check_end("END 1000 {amount_of(1_000)}")
 }
 
+// Every line has the largest numbers, and none of them is recognized.
+fn preview_a_full_unmatched_report(port: net.Port) {
+  var client = Client(port)
+  client.check("REPORT 2026-12 tide 1\nEND 0 0 0", "OK 0")
+  client.check(report("2026-12 tide 2", 100_000, i => "Song {i}"), "OK 100000 STOPPED")
+  client.check("PREVIEW 2026-12 tide", "PREVIEW 2")
+  client.check_next("UNMATCHED 100000 {amount_of(100_000)}")
+  client.check_next("END 0 0 0")
+}
+
 fn main() {
   with_server(port => stop_a_full_report(port))
 
   with_server(port => {
     list_a_full_page_of_reports(port)
     approve_a_full_report(port)
+    preview_a_full_unmatched_report(port)
   })
 }
