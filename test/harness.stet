@@ -60,20 +60,30 @@ pub fn report(header: Str, line_count: Int, track: fn(Int) -> Text) -> Text {
 
 pub fn amount_of(line_count: Int) -> Text { "{line_count * largest} {-line_count * largest}" }
 
-pub fn little_memory() -> List<exec.EnvVar> { [exec.EnvVar { name: "STET_MEMORY", value: "64M" }] }
+pub fn memory(megabytes: Int) -> List<exec.Variable> {
+  [exec.Variable { name: "STET_MEMORY", value: "{megabytes}M" }]
+}
 
-pub fn with_server<E>(take variables: List<exec.EnvVar> = [], work: fn(net.Port) fails E) {
+pub fn little_memory() -> List<exec.Variable> { memory(64) }
+
+pub fn with_server<E>(take variables: List<exec.Variable> = [], work: fn(net.Port) fails E) {
+  if run_server(variables, :inherit, work) is not none { panic("the server didn't start") }
+}
+
+// If the server ends without saying that it's listening, this skips `work` and returns how it ended.
+pub fn run_server<E>(take variables: List<exec.Variable>, take log: exec.Stdio, work: fn(net.Port) fails E) -> exec.StopResult? {
   program = Env.get("PROGRAM") else panic("PROGRAM isn't set")
   port = settings.port("PORT") else panic("PORT isn't set")
   command = exec.any_program(program, ["--port", "{port}"])
   :started(server) = exec.start(command, exec.Start {
     output: :pipe,
-    error: :inherit,
-    settings: variables,
-  }) else panic("the server didn't start")
+    error: log,
+    env: variables,
+  }) else panic("the server can't be run")
 
-  if Exec.stream(server, :output)?.next() is none { panic("the server didn't start") }
+  if Exec.stream(server, :output)?.next() is none { return exec.wait_for_end(server) }
 
   work(port)
   if exec.stop(server, :term, 1m) is not :exited(0) { panic("the server didn't stop cleanly") }
+  none
 }
