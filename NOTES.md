@@ -19,6 +19,7 @@
 11. Nothing but a withdrawal lets a report's revision go back.
 12. A revision that's been withdrawn is never taken again with the same number and totals, even after a crash, and refusing it changes nothing.
 13. A preview's END and UNMATCHED lines together cover all of the report's stopped and unmatched plays and cents.
+14. A start that's refused for lack of memory loses nothing.
 
 ## Other rules
 - A report's lines for the same name and territory are added together. Their order doesn't matter, and a line that's left out counts as zero.

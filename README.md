@@ -161,15 +161,19 @@ Which lines count as rejected is only tested: that an ACK holds just the lines t
 
 Some of the proved rules are also checked on every change, before it's saved: that batches and acknowledgments never change and have the same totals, that a revision only goes back when its report and all its figures are removed, that the lines add up to the figures, that a new batch has only tracks from the catalog and reports that are clear, and how a stop or a movement may be undone. Nothing checks the rest of invariants.stet as the server runs.
 
-The rest is only tested: reading requests, passing them to the commands and writing replies, the counts that REPORT, TRACK, MATCH, APPROVE and WITHDRAW return, the list that REPORTS gives, the time limits and `ERR busy`, running out of memory, clients that act at once, and that what was confirmed survives a crash, a power loss or a full disk. src/model.tests compares random histories with a slow model, test/run.stet takes the most clients and the largest reports through the built server, test/stops.stet stops and approves a full report there, test/withdrawals.stet withdraws one, and test/memory.stet runs it out of memory.
+The rest is only tested: reading requests, passing them to the commands and writing replies, the counts that REPORT, TRACK, MATCH, APPROVE and WITHDRAW return, the list that REPORTS gives, the time limits and `ERR busy`, running out of memory, that a start with too little is refused and loses nothing, clients that act at once, and that what was confirmed survives a crash, a power loss or a full disk. src/model.tests compares random histories with a slow model, test/run.stet takes the most clients and the largest reports through the built server, test/stops.stet stops and approves a full report there, test/withdrawals.stet withdraws one, test/memory.stet runs it out of memory, and test/starting.stet starts it with too little and with just enough.
 
 ## Size
-The books are kept in memory as well as on disk, and nothing expires. Half a million lines take about 250 MB. A report is saved as one change, which other changes wait for. A full one takes one to three seconds, or about ten if it renames every line with the longest names. Stopping or approving a report rewrites all of its rows, which takes about a second for a full one. While it's saved it needs about 200 MB more, or 650 MB in that worst case. Withdrawing a full report takes up to about four seconds, and about as much memory as saving it did. The server uses up to three quarters of `STET_MEMORY`, or of the machine's memory, and refuses a change that doesn't fit. Give it at least 128 MB, or full books may leave no room for a long reply.
+The books are kept in memory as well as on disk, and nothing expires. Half a million lines take from about 65 MB to 1 GB, depending mostly on their names. A thousand short ids take 65 MB, or 135 MB once their lines have been through batches. If each line has a name of its own, they take about 540 MB with names of 100 bytes, and 1 GB with the longest. Names that begin alike take less.
+
+A report is saved as one change, which other changes wait for. A full one takes one to three seconds, or about ten if it renames every line with the longest names. Stopping or approving a report rewrites all of its rows, which takes about a second for a full one. While it's saved it needs about 200 MB more, or 650 MB in that worst case. Withdrawing a full report takes up to about four seconds, and about as much memory as saving it did. The server uses up to three quarters of `STET_MEMORY`, or of the machine's memory, and refuses a change that doesn't fit. Give it at least 128 MB, or full books may leave no room for a long reply.
+
+If the books take over seven eighths of the memory, or leave too little for a first request, the server doesn't start. It names `STET_MEMORY` on standard error and exits with 1, without saying that it's listening, and nothing is lost. Give it about twice what the books take. With only just enough to start, it refuses changes, and may close a connection in place of a long reply. Books that have filled the memory reopen in the same amount, unless that's under 32 MB, where the program's own code may crowd them out.
 
 Books from before there were limits open as they are. Once a limit has been set, the older program may refuse to open them, since it would lose the limits and the stops.
 
 ## The code
-- **main.stet** opens the store and listens. **talk.stet** handles a connection, with **protocol.stet** and **replies.stet** for the text.
+- **main.stet** opens the store, checks that there's memory to answer, and listens. **talk.stet** handles a connection, with **protocol.stet** and **replies.stet** for the text.
 - **intake.stet**, **catalog.stet**, **accounting.stet**, **held.stet**, **totals.stet**, **stops.stet**, **preview.stet** and **withdrawals.stet** carry out the commands.
 - **state.stet** has the stored tables, and the rules that every change has to follow. **invariants.stet** says what's true of the books at all times, and **balance.stet** and **sums.stet** help to prove what follows from that. None of those three runs.
 - **reports.stet**, **positions.stet** and **batches.stet** have the main types. Start with positions.stet, which follows one figure from its report to the accountants.

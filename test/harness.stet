@@ -70,16 +70,18 @@ pub fn with_server<E>(take variables: List<exec.Variable> = [], work: fn(net.Por
   if run_server(variables, :inherit, work) is not none { panic("the server didn't start") }
 }
 
-// If the server ends without saying that it's listening, this skips `work` and returns how it ended.
-pub fn run_server<E>(take variables: List<exec.Variable>, take log: exec.Stdio, work: fn(net.Port) fails E) -> exec.StopResult? {
+// If the server ends without saying that it's listening, this skips `work` and returns how it
+// ended.
+pub fn run_server<E>(
+  take variables: List<exec.Variable>,
+  take log: exec.Stdio,
+  work: fn(net.Port) fails E,
+) -> exec.StopResult? {
   program = Env.get("PROGRAM") else panic("PROGRAM isn't set")
   port = settings.port("PORT") else panic("PORT isn't set")
   command = exec.any_program(program, ["--port", "{port}"])
-  :started(server) = exec.start(command, exec.Start {
-    output: :pipe,
-    error: log,
-    env: variables,
-  }) else panic("the server can't be run")
+  :started(server) = exec.start(command, exec.Start { output: :pipe, error: log, env: variables })
+    else panic("the server can't be run")
 
   if Exec.stream(server, :output)?.next() is none { return exec.wait_for_end(server) }
 

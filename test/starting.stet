@@ -82,7 +82,7 @@ fn main() {
   answer_or_refuse_in_any_amount()
   io.remove_tree("data")
 
-  for megabytes in [24, 64] {
+  for megabytes in [32, 64] {
     reopen_full_books(megabytes)
     io.remove_tree("data")
   }
