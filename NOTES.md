@@ -1,9 +1,7 @@
 # Notes
 
 ## Open questions
-- **Should a report that has reached the accountants be withdrawable?** The ticket makes no exception, but it's refused with `ERR collected`. Dropping what's accepted, or in the open batch, would leave money booked that no report has, and book it twice if the report came again (rules 3 and 6). To get there, send an empty revision, have its reversals accepted, and withdraw that. This can't be done from revision 9223372036854775807, which nothing tops. The alternative is for WITHDRAW to queue the reversals itself, but then COLLECT and TOTALS would still show the report.
-- **Should a stopped report be withdrawable?** The ticket makes no exception, but it's refused with `ERR stopped`. The same figures, sent again, would count as a first revision and enter a batch that nobody had approved (rule 8). To get there with nothing becoming pending, send an empty revision, approve it, and withdraw that. The alternative is to say that a withdrawal also ends a stop.
-- **Should a late retry be told from a new request?** It isn't, since a withdrawal keeps nothing of the report. A late copy of a withdrawn revision is taken as a first one, and a late copy of the WITHDRAW removes a new report that has the same revision.
+None.
 
 ## Rules that must always hold
 1. A sealed batch never changes.
@@ -50,7 +48,7 @@
 - The refusals come in this order: `no_such_report`, `wrong_revision`, `collected`, `stopped`.
 
 ### Decided by the owner
-SPEC.md is silent on these eleven, and the owner has settled them.
+SPEC.md is silent on these fourteen, and the owner has settled them.
 
 - **The highest revision is the latest.** The sender numbers the revisions of a service's report for a month. Going by arrival would let a delayed retry undo a correction. A number that's too high by mistake can only be taken back by withdrawing the report. Until then every later revision has to top it, and nothing tops 9223372036854775807.
 - **A rejected line is held,** with the accountant's reason, until someone releases it or its amount changes. Sending it straight back would only get it rejected again.
@@ -63,3 +61,6 @@ SPEC.md is silent on these eleven, and the owner has settled them.
 - **Services aren't added together.** Each one pays separately, so a difference is queued by service as well as by track, territory and month.
 - **Anyone on the server's own machine may connect,** and nobody else. There's no sign-in, so any client can report, match, acknowledge, set a limit, approve and withdraw, and any user of the machine can read the books that way.
 - **An approval names only a revision,** and covers whatever lines are stopped when it arrives. A TRACK, MATCH, RELEASE or ACK since the PREVIEW may have changed them.
+- **A report that has reached the accountants can't be withdrawn.** Dropping what's accepted, or in the open batch, would leave money booked that no report has. Send an empty revision, have its reversals accepted, and withdraw that. This can't be done from revision 9223372036854775807, which nothing tops.
+- **A stopped report can't be withdrawn.** Its figures, sent again under another number, would count as a first revision and need no approval. Send an empty revision, approve it, and withdraw that.
+- **A late retry isn't told from a new request,** apart from a copy of a withdrawn revision. A late WITHDRAW removes a new report that has the same revision, and a late RELEASE frees a line that has been rejected again.

@@ -126,6 +126,10 @@ A month is written `2026-11`, and a territory is two capital letters. A service 
 
 A refused request changes nothing. After `maybe_saved` or a lost reply, send the request again. An APPROVE that had been saved then gets `ERR not_stopped`, or `ERR wrong_revision` if a later revision has stopped the report. A WITHDRAW that had been saved gets `ERR no_such_report`, so settle it before the report is sent anew, or the retry could remove the new one. A batch can be collected more than once, so the accounting client has to book each batch number only once.
 
+**A late retry isn't told from a new request,** apart from a copy of a withdrawn revision. That goes for RELEASE as well as WITHDRAW: if the line has been rejected again by the time the retry arrives, it's released again. So settle a RELEASE before the next batch is acknowledged.
+
+**Books that are cut short after a crash open without their last changes,** even with `DATA_THERE=1`, and only the log says so. An unfinished copy of the folder can do that. A batch number can then come again with other lines, which a client that books each number once would skip. So after such a start, compare the last batches with what the accountants have booked. After a clean stop, the server refuses books that are cut short.
+
 ## What's proved
 The proofs are about the stored books and the functions that carry out the commands, and stop short of the text of a request or a reply. They assume that the store keeps rows as it says, and that the books began empty and only this program has changed them. They leave out a request that panics or runs out of memory.
 
@@ -133,7 +137,7 @@ A *figure* is a report's plays and cents for one name and territory. The *open b
 
 After every command, including any that's added later:
 - No sealed batch or acknowledgment has been changed or removed. A batch's control totals are those of its lines, and an acknowledgment's are those of its batch.
-- No report's revision has been lowered or forgotten, except by a WITHDRAW.
+- No report's revision has been lowered or forgotten, except by a WITHDRAW. No withdrawal that the books remember has been forgotten.
 - What's accepted, what's in the open batch and what's still unsent add up to the stored figures, in plays and cents, for each month, service, track and territory.
 - Each figure counts toward its own month, service and territory, and the track that its name is matched to, or else the name itself.
 - A batch has only tracks from the catalog. A line waits for a match only if its track isn't there.
@@ -143,11 +147,11 @@ After every command, including any that's added later:
 - What's accepted is exactly the sum of the acknowledged batches' lines, leaving out those that were rejected.
 
 Of each command:
-- **REPORT:** Each line is added to its own name and territory. A report is taken exactly when its totals match and it's a later revision or an identical copy of the latest. The stored figures then become exactly that report's, and other reports' are left alone. One with the same figures as the latest queues nothing. No other command changes a figure's amount, though WITHDRAW removes its own report's.
+- **REPORT:** Each line is added to its own name and territory. A report is taken exactly when its totals match, no withdrawal is remembered with its number and totals, and it's a later revision or an identical copy of the latest. The stored figures then become exactly that report's, and add up to its totals. Other reports' are left alone. A refused one changes nothing, and which error it gets is only tested. One with the same figures as the latest queues nothing. No other command changes a figure's amount, though WITHDRAW removes its own report's.
 - **REPORT and the limit:** A revision adds to the movement exactly the cents that each track and territory gained or lost, ignoring sign, or nothing if there's no limit or it's the first, as it is after a withdrawal. It stops a clear report exactly when it adds something and leaves the movement over the limit, and it never clears one. So under a limit, a later revision that leaves a report clear has moved no track's cents in any territory by more than the limit.
 - **LIMIT:** It sets or removes that service's limit, and changes nothing else. No other command changes a limit, and only REPORT, APPROVE and WITHDRAW change a movement or a stop, each of just its own report.
 - **APPROVE:** It's taken exactly when the report is stopped and the revision is its latest. The report is then clear at movement 0, its stopped lines are pending, and every other line is as it was. No amount changes.
-- **WITHDRAW:** It's taken exactly when it names the latest revision of a clear report that has nothing in the open batch, and nothing accepted that hasn't been reversed. No revision or figure of that report is then left, and no pending or held line. Other reports, the tracks, the matches, the limits, the batches and what's accepted are as they were. A refused one changes nothing. Which error it gets is only tested.
+- **WITHDRAW:** It's taken exactly when it names the latest revision of a clear report that has nothing in the open batch, and nothing accepted that hasn't been reversed. No revision or figure of that report is then left, and no pending or held line. The books remember the revision's number and what its figures added up to, and gain no other withdrawal. Other reports, the tracks, the matches, the limits, the batches and what's accepted are as they were. A refused one changes nothing. Which error it gets is only tested.
 - **PREVIEW:** It's answered exactly when the report is stopped. It has the latest revision, and its total plays and cents are those of all the stopped lines. Its unmatched count, plays and cents are those of all the report's unmatched lines. Together they cover all that the report has yet to send, apart from rejected lines. Its counts of stopped lines, and the tracks that it lists, are only tested.
 - **TRACK and MATCH:** Afterwards, no line of that track, or of that service's name, still waits for a match. A match is taken exactly when its track is in the catalog, and applies to just that service and name. Neither these, nor REPORT or RELEASE, change a batch or what's accepted.
 - **COLLECT:** It gives the open batch if there is one, and otherwise seals one exactly when a line is pending. Each line is a pending one, and is exactly what's reported less what has been accepted. A batch that isn't full leaves no line pending, and a full one leaves the rest as they were. That the oldest go first is only tested.
@@ -159,7 +163,7 @@ COLLECT and ACK are also proved never to panic over the state of a line or a bat
 
 Which lines count as rejected is only tested: that an ACK holds just the lines that it rejects, and that they stay held until they're released or withdrawn, or their amount changes.
 
-Some of the proved rules are also checked on every change, before it's saved: that batches and acknowledgments never change and have the same totals, that a revision only goes back when its report and all its figures are removed, that the lines add up to the figures, that a new batch has only tracks from the catalog and reports that are clear, and how a stop or a movement may be undone. Nothing checks the rest of invariants.stet as the server runs.
+Some of the proved rules are also checked on every change, before it's saved: that batches and acknowledgments never change and have the same totals, that a revision only goes back when its report and all its figures are removed, that no withdrawal is forgotten, that the lines add up to the figures, that a new batch has only tracks from the catalog and reports that are clear, and how a stop or a movement may be undone. Nothing checks the rest of invariants.stet as the server runs.
 
 The rest is only tested: reading requests, passing them to the commands and writing replies, the counts that REPORT, TRACK, MATCH, APPROVE and WITHDRAW return, the list that REPORTS gives, the time limits and `ERR busy`, running out of memory, that a start with too little is refused and loses nothing, clients that act at once, and that what was confirmed survives a crash, a power loss or a full disk. src/model.tests compares random histories with a slow model, test/run.stet takes the most clients and the largest reports through the built server, test/stops.stet stops and approves a full report there, test/withdrawals.stet withdraws one, test/memory.stet runs it out of memory, and test/starting.stet starts it with too little and with just enough.
 
@@ -170,7 +174,7 @@ A report is saved as one change, which other changes wait for. A full one takes 
 
 If the books take over seven eighths of the memory, or leave too little for a first request, the server doesn't start. It names `STET_MEMORY` on standard error and exits with 1, without saying that it's listening, and nothing is lost. Give it about twice what the books take. With only just enough to start, it refuses changes, and may close a connection in place of a long reply. Books that have filled the memory reopen in the same amount, unless that's under 32 MB, where the program's own code may crowd them out.
 
-Books from before there were limits open as they are. Once a limit has been set, the older program may refuse to open them, since it would lose the limits and the stops.
+Books from before there were limits open as they are. Once a limit has been set, the older program may refuse to open them, since it would lose the limits and the stops. Books from before withdrawals were remembered open as they are too, and the program from then may refuse them after a WITHDRAW.
 
 ## The code
 - **main.stet** opens the store, checks that there's memory to answer, and listens. **talk.stet** handles a connection, with **protocol.stet** and **replies.stet** for the text.
