@@ -1,7 +1,7 @@
 // These tests run the real main on a simulated network, disk and clock.
 import tasks
 import server/scenarios {
-  checkpoint, close, power_loss, start, send_sigterm, set_disk_fault, stored_rows, wait,
+  checkpoint, close, kill, power_loss, start, send_sigterm, set_disk_fault, stored_rows, wait,
   write_bytes,
 }
 import ./protocol
@@ -962,5 +962,114 @@ test "a preview shows unmatched lines that add up to nothing" {
     expect send("owner", "LIMIT tide 100") == "OK"
     expect revise_january(2, ["US 0 900 Song", "US 0 -900 Tune"]) == "OK 3 STOPPED"
     expect send("owner", "PREVIEW 2027-01 tide") == "PREVIEW 2\nUNMATCHED 2 0 0\nEND 0 0 0"
+  })
+}
+
+// ## Cases that no other test spells out
+
+fn add_tracks_and_report(lines: [Str]) {
+  expect send("editor", "TRACK A\nTRACK B") == "OK 0\nOK 0"
+  expect revise(1, lines) == "OK {lines.size}"
+}
+
+test "a match wins over an id, and the accountants can accept just half of it" {
+  with_server(() => {
+    expect send("owner", "LIMIT tide 0") == "OK"
+    add_tracks_and_report(["US 10 4 A"])
+    expect send("accountant", "COLLECT") == "BATCH 1\n1 2026-11 tide US 10 4 A\nEND 1 10 4"
+    expect send("accountant", "ACK 1\nEND 1 10 4") == "OK 1 10 4"
+
+    expect send("editor", "MATCH tide B A") == "OK 1"
+    expect send("owner", "REPORTS") == "2026-11 tide 1 0 CLEAR\nEND 1"
+    expect send("accountant", "COLLECT")
+      == "BATCH 2\n1 2026-11 tide US -10 -4 A\n2 2026-11 tide US 10 4 B\nEND 2 0 0"
+    expect send("accountant", "ACK 2\nREJECT 1 closed\nEND 2 0 0") == "OK 1 10 4"
+    expect send("auditor", "TOTALS") == "OK reported 10 4 accepted 20 8 pending 0 0 held -10 -4"
+  })
+}
+
+test "a preview leaves out a rejected line until it's released" {
+  with_server(() => {
+    add_tracks_and_report(["US 10 4 A"])
+    expect send("accountant", "COLLECT") == "BATCH 1\n1 2026-11 tide US 10 4 A\nEND 1 10 4"
+    expect send("accountant", "ACK 1\nREJECT 1 why\nEND 1 10 4") == "OK 0 0 0"
+    expect send("owner", "LIMIT tide 5") == "OK"
+    expect revise(2, ["US 10 4 A", "US 7 3 B", "DE 9 6 Song"]) == "OK 2 STOPPED"
+    expect send("owner", "PREVIEW 2026-11 tide") == "PREVIEW 2\n1 7 3 B\nUNMATCHED 1 9 6\nEND 1 7 3"
+
+    expect send("editor", "RELEASE 2026-11 tide US A") == "OK"
+    expect send("owner", "PREVIEW 2026-11 tide")
+      == "PREVIEW 2\n1 10 4 A\n1 7 3 B\nUNMATCHED 1 9 6\nEND 2 17 7"
+    expect send("owner", "APPROVE 2026-11 tide 2") == "OK 2"
+  })
+}
+
+test "a late copy adds no movement, and the same revision with other totals does" {
+  with_server(() => {
+    expect send("owner", "TRACK A\nTRACK B\nLIMIT tide 5") == "OK 0\nOK 0\nOK"
+    expect revise(9, ["US 10 900 A"]) == "OK 1"
+    expect send("owner", "WITHDRAW 2026-11 tide 9") == "OK 1"
+    expect revise(1, ["US 10 4 A"]) == "OK 1"
+
+    expect revise(9, ["US 10 900 A"]) == "ERR withdrawn"
+    expect send("owner", "REPORTS") == "2026-11 tide 1 0 CLEAR\nEND 1"
+    expect revise(9, ["US 11 900 A"]) == "OK 1 STOPPED"
+    expect send("owner", "REPORTS") == "2026-11 tide 9 896 STOPPED\nEND 1"
+  })
+}
+
+test "a line that's rejected again has the new reason, and the same release frees it again" {
+  with_server(() => {
+    add_tracks_and_report(["US 10 4 A"])
+    contents = "1 2026-11 tide US 10 4 A\nEND 1 10 4"
+    first_rejection = "ACK 1\nREJECT 1 no contract\nEND 1 10 4"
+    expect send("accountant", "COLLECT") == "BATCH 1\n{contents}"
+    expect send("accountant", first_rejection) == "OK 0 0 0"
+    expect send("editor", "RELEASE 2026-11 tide US A") == "OK"
+
+    expect send("accountant", "COLLECT") == "BATCH 2\n{contents}"
+    expect send("accountant", "ACK 2\nREJECT 1 still none\nEND 1 10 4") == "OK 0 0 0"
+    expect send("accountant", first_rejection) == "OK 0 0 0"
+    expect send("editor", "HELD") == "REJECTED 2026-11 tide US 10 4 A still none\nEND 1"
+    expect send("editor", "RELEASE 2026-11 tide US A") == "OK"
+    expect send("accountant", "COLLECT") == "BATCH 3\n{contents}"
+  })
+}
+
+test "a repeated acknowledgment may list its rejections in another order, even after a crash" {
+  with_server(() => {
+    add_tracks_and_report(["US 10 4 A", "US 7 3 B"])
+    expect send("accountant", "COLLECT")
+      == "BATCH 1\n1 2026-11 tide US 10 4 A\n2 2026-11 tide US 7 3 B\nEND 2 17 7"
+    expect send("accountant", "ACK 1\nREJECT 1 early\nREJECT 2 late\nEND 2 17 7") == "OK 0 0 0"
+
+    kill()
+    start([])
+    expect send("later", "ACK 1\nREJECT 2 late\nREJECT 1 early\nEND 2 17 7") == "OK 0 0 0"
+    expect send("later", "ACK 1\nREJECT 1 late\nREJECT 2 early\nEND 2 17 7") == "ERR acknowledged"
+  })
+}
+
+test "a batch orders its tracks by the bytes of their ids" {
+  with_server(() => {
+    expect send("editor", "TRACK a\nTRACK 9\nTRACK 10") == "OK 0\nOK 0\nOK 0"
+    add_tracks_and_report(["US 1 1 a", "US 1 1 B", "US 1 1 9", "US 1 1 10"])
+    expect send("accountant", "COLLECT").lines() == [
+      "BATCH 1",
+      "1 2026-11 tide US 1 1 10",
+      "2 2026-11 tide US 1 1 9",
+      "3 2026-11 tide US 1 1 B",
+      "4 2026-11 tide US 1 1 a",
+      "END 4 4 4",
+    ]
+  })
+}
+
+test "a name's limit is in bytes, and not in characters" {
+  with_server(() => {
+    too_long = "REPORT 2026-11 tide 1\nUS 1 1 {"é".repeat(101)}\nEND 1 1 1\n"
+    refusal = write_bytes("first", too_long, 1s)
+    expect refusal.bytes() == "ERR malformed 2\n" and refusal.is_closed()
+    expect revise(1, ["US 1 1 {"é".repeat(100)}"]) == "OK 1"
   })
 }
