@@ -1,4 +1,5 @@
-// These tests run the real main on a simulated network, disk and clock.
+// These tests run the real main on a simulated network, disk and clock. The helpers come first, and
+// then a section for each command.
 import tasks
 import server/scenarios {
   checkpoint, close, kill, power_loss, start, send_sigterm, set_disk_fault, stored_rows, wait,
@@ -8,6 +9,8 @@ import ./protocol
 
 with scenarios
 
+// ## Helpers
+
 fn with_server(scenario: fn()) { scenarios.run(main, settings: ["--port", "8090"], scenario) }
 
 // Sends a request on the named connection, which stays open. Returns the reply, which is empty if
@@ -16,40 +19,30 @@ fn send(connection: Str, request: Str) -> Text {
   write_bytes(connection, "{request}\n", 10s).bytes().utf8_lossy().trim_end()
 }
 
-test "a track is added to the catalog once" {
-  with_server(() => {
-    expect send("editor", "TRACK A\nTRACK B\r\nTRACK A") == "OK 0\nOK 0\nOK 0"
-    expect stored_rows("catalog").size == 2
-  })
+// Sends a revision of one of tide's reports, with the right totals.
+fn revise(
+  revision: Int,
+  lines: [Str],
+  month: Str = "2026-11",
+  connection: Str = "service",
+) -> Text {
+  var request = "REPORT {month} tide {revision}\n", plays = 0, cents = 0
+  for line in lines {
+    parsed = protocol.parse_report_line(line) else panic("a bad line")
+    request.add("{line}\n")
+    plays += parsed.plays
+    cents += parsed.cents
+  }
+
+  send(connection, "{request}END {lines.size} {plays} {cents}")
 }
 
-test "a line that isn't a command closes the connection, and the lines after it aren't run" {
-  with_server(() => {
-    for index, line in [concat(["HELLO"]), concat(["TRACK ", "x".repeat(600)]), [0xff], []] {
-      reply = write_bytes("stranger-{index}", concat([line, "\nTRACK A\n"]), 1s)
-      expect reply.bytes() == "ERR malformed 1\n"
-      expect reply.is_closed()
-    }
-
-    expect stored_rows("catalog").is_empty()
-  })
-}
-
-test "a report is taken only if it's whole and its control totals match" {
-  with_server(() => {
-    report = "REPORT 2026-11 tide 1\nUS 10 4 A\nDE 5 2 A"
-    for end in ["END 1 15 6", "END 2 14 6", "END 2 15 7"] {
-      expect send("service", "{report}\n{end}") == "ERR wrong_totals"
-    }
-
-    expect send("cut-off", report) == ""
-    close("cut-off")
-    expect send("garbled", "{report}\nUS x 1 A\nEND 2 15 6") == "ERR malformed 4"
-
-    expect send("service", "{report}\nEND 2 15 6") == "OK 2"
-    expect send("service", "{report}\nEND 2 15 6") == "OK 0"
-    expect send("service", "REPORT 2026-11 tide 1\nEND 0 0 0") == "ERR conflict"
-  })
+// Sends the first six lines of a report, which takes just under five minutes.
+fn trickle_report(connection: Str, revision: Int) {
+  expect not write_bytes(connection, "REPORT 2026-11 tide {revision}\n", 45s).is_closed()
+  for _ in 0..5 {
+    expect not write_bytes(connection, "US 1 1 A\n", 50s).is_closed()
+  }
 }
 
 // Leaves two lines pending, which make `first_batch`, and one held.
@@ -61,178 +54,69 @@ fn send_first_report() {
 
 const first_batch: Str = "BATCH 1\n1 2026-11 tide DE 5 2 A\n2 2026-11 tide US 10 4 A\nEND 2 15 6"
 
-test "a sealed batch reads the same after a correction and a power failure" {
-  with_server(() => {
-    expect send("accountant", "COLLECT\nBATCH 1") == "EMPTY\nERR no_such_batch"
-    send_first_report()
-    expect send("accountant", "COLLECT") == first_batch
-    expect send("service", "REPORT 2026-11 tide 2\nEND 0 0 0") == "OK 3"
-
-    power_loss()
-    start([])
-    expect send("later", "COLLECT") == first_batch
-    expect send("later", "BATCH 1") == first_batch
-  })
-}
-
-test "clients that collect at once get the same batch" {
-  with_server(() => {
-    send_first_report()
-    collected = simulate(only: [], () => tasks.map_index(3, i => send("client-{i}", "COLLECT")))
-    expect collected.all(reply => reply == first_batch)
-  })
-}
-
-test "a second client isn't given a batch that's still on its way to the disk" {
-  with_server(() => {
-    send_first_report()
-    set_disk_fault(:slow(5s))
-    for client in ["first", "second"] { expect write_bytes(client, "COLLECT\n", 1s).bytes() == "" }
-    expect send("reader", "BATCH 1") == "ERR no_such_batch"
-    expect write_bytes("second", "", 20s).bytes() == "{first_batch}\n"
-  })
-}
-
-test "a wrong acknowledgment is refused, and leaves the batch open" {
-  with_server(() => {
-    send_first_report()
-    expect send("accountant", "COLLECT") == first_batch
-    for end in [
-      "END 1 15 6",
-      "END 2 16 6",
-      "END 2 15 5",
-      "END 2 6 15",
-      "REJECT 1 why\nEND 1 10 4",
-    ] {
-      expect send("accountant", "ACK 1\n{end}") == "ERR wrong_totals"
-    }
-
-    expect send("accountant", "ACK 2\nEND 2 15 6") == "ERR no_such_batch"
-    expect send("accountant", "ACK 1\nREJECT 3 why\nEND 2 15 6") == "ERR no_such_line"
-    expect send("twice", "ACK 1\nREJECT 1 why\nREJECT 1 why\nEND 2 15 6") == "ERR malformed 3"
-    expect send("accountant", "COLLECT") == first_batch
-  })
-}
-
-test "an acknowledgment can be repeated, but not changed" {
-  with_server(() => {
-    send_first_report()
-    expect send("accountant", "COLLECT") == first_batch
-    for _ in 0..2 {
-      expect send("accountant", "ACK 1\nREJECT 1 no contract\nEND 2 15 6") == "OK 1 10 4"
-    }
-
-    expect send("accountant", "ACK 1\nEND 2 15 6") == "ERR acknowledged"
-    expect send("accountant", "COLLECT") == "EMPTY"
-    expect send("accountant", "BATCH 1") == first_batch
-  })
-}
-
-test "of the clients that acknowledge a batch differently at once, only one succeeds" {
-  with_server(() => {
-    send_first_report()
-    expect send("accountant", "COLLECT") == first_batch
-    answers = simulate(only: [], () => {
-      tasks.map_index(2, i => send("client-{i}", "ACK 1\nREJECT {i + 1} why\nEND 2 15 6"))
-    })
-
-    expect answers == ["OK 1 10 4", "ERR acknowledged"]
-      or answers == ["ERR acknowledged", "OK 1 5 2"]
-  })
-}
-
-test "a line that's matched while a batch is out enters the next one" {
-  with_server(() => {
-    send_first_report()
-    expect send("accountant", "COLLECT") == first_batch
-    expect send("editor", "MATCH tide B Song B") == "ERR no_such_track"
-    expect send("editor", "TRACK B\nMATCH tide B Song B") == "OK 0\nOK 1"
-
-    expect send("accountant", "COLLECT") == first_batch
-    expect send("accountant", "ACK 1\nEND 2 15 6") == "OK 2 15 6"
-    expect send("accountant", "COLLECT") == "BATCH 2\n1 2026-11 tide US 3 1 B\nEND 1 3 1"
-  })
-}
-
-test "a rejected line is listed with its reason until it's released" {
-  with_server(() => {
-    send_first_report()
-    expect send("accountant", "COLLECT") == first_batch
-    expect send("accountant", "ACK 1\nREJECT 1 no contract\nEND 2 15 6") == "OK 1 10 4"
-
-    unmatched = "UNMATCHED 2026-11 tide US 3 1 Song B"
-    expect send("editor", "HELD")
-      == "REJECTED 2026-11 tide DE 5 2 A no contract\n{unmatched}\nEND 2"
-    expect send("editor", "HELD 2026-11 tide DE A") == "{unmatched}\nEND 1"
-    expect send("editor", "HELD 2026-11 tide US Song B") == "END 0"
-
-    expect send("editor", "RELEASE 2026-11 tide DE A") == "OK"
-    expect send("editor", "RELEASE 2026-11 tide DE A") == "ERR not_rejected"
-    expect send("accountant", "COLLECT") == "BATCH 2\n1 2026-11 tide DE 5 2 A\nEND 1 5 2"
-  })
-}
-
 const empty_books: Str = "OK reported 0 0 accepted 0 0 pending 0 0 held 0 0"
 
-test "the totals follow each line from pending to accepted or held" {
-  with_server(() => {
-    send_first_report()
-    before_acknowledgment = "OK reported 18 7 accepted 0 0 pending 15 6 held 3 1"
-    expect send("auditor", "TOTALS") == before_acknowledgment
-    expect send("accountant", "COLLECT") == first_batch
-    expect send("auditor", "TOTALS") == before_acknowledgment
+const limited_batch: Str = """
+  BATCH 1
+  1 2026-11 tide DE 500 200 A
+  2 2026-11 tide US 1000 400 A
+  3 2026-11 tide US 250 100 B
+  END 3 1750 700
+  """
 
-    expect send("accountant", "ACK 1\nREJECT 1 why\nEND 2 15 6") == "OK 1 10 4"
-    expect send("service", "REPORT 2026-12 tide 1\nUS 100 -40 A\nEND 1 100 -40") == "OK 1"
-    expect send("auditor", "TOTALS") == "OK reported 118 -33 accepted 10 4 pending 100 -40 held 8 3"
-    expect send("auditor", "TOTALS 2026-11 tide")
-      == "OK reported 18 7 accepted 10 4 pending 0 0 held 8 3"
-    expect send("auditor", "TOTALS 2026-11 wave") == empty_books
-  })
+// Gives tide a limit of 100, and leaves its first revision in `limited_batch`.
+fn collect_limited_report() {
+  expect send("owner", "TRACK A\nTRACK B\nLIMIT tide 100") == "OK 0\nOK 0\nOK"
+  expect revise(1, ["US 1000 400 A", "DE 500 200 A", "US 250 100 B"]) == "OK 3"
+  expect send("accountant", "COLLECT") == limited_batch
 }
 
-test "a service's limit can be set, changed and removed, even before its first report" {
+fn accept_limited_report() {
+  collect_limited_report()
+  expect send("accountant", "ACK 1\nEND 3 1750 700") == "OK 3 1750 700"
+}
+
+fn stop_limited_report() {
+  accept_limited_report()
+  expect revise(2, ["US 1000 400 A"]) == "OK 2 STOPPED"
+}
+
+const mistaken_lines: List<Str> = ["US 1000 400 A", "US 250 100 B", "DE 50 20 Song"]
+
+fn send_mistaken_report() {
+  expect send("editor", "TRACK A\nTRACK B") == "OK 0\nOK 0"
+  expect revise(1, mistaken_lines, month: "2026-12") == "OK 3"
+}
+
+fn send_january_report() {
+  expect send("editor", "TRACK A\nTRACK B") == "OK 0\nOK 0"
+  expect revise_january(1, ["US 1000 400 A"]) == "OK 1"
+}
+
+fn revise_january(revision: Int, lines: [Str]) -> Text { revise(revision, lines, month: "2027-01") }
+
+const january_report: Str = "REPORT 2027-01 tide 1\nUS 1000 400 A\nEND 1 1000 400"
+
+fn add_tracks_and_report(lines: [Str]) {
+  expect send("editor", "TRACK A\nTRACK B") == "OK 0\nOK 0"
+  expect revise(1, lines) == "OK {lines.size}"
+}
+
+// In the "whatever fails" tests, `simulate` runs a request many times, with a crash, a power loss,
+// a full disk or a failed sync at each write in turn. Then the client does what a real one would,
+// and sends its request again.
+
+// ## Connections
+
+test "a line that isn't a command closes the connection, and the lines after it aren't run" {
   with_server(() => {
-    expect send("owner", "LIMIT tide\nLIMIT tide none") == "OK none\nOK"
-    for limit in ["100", "0", "9223372036854775807", "none"] {
-      expect send("owner", "LIMIT tide {limit}") == "OK"
-      expect send("owner", "LIMIT tide\nLIMIT wave") == "OK {limit}\nOK none"
+    for index, line in [concat(["HELLO"]), concat(["TRACK ", "x".repeat(600)]), [0xff], []] {
+      reply = write_bytes("stranger-{index}", concat([line, "\nTRACK A\n"]), 1s)
+      expect reply.bytes() == "ERR malformed 1\n"
+      expect reply.is_closed()
     }
-  })
-}
 
-test "reports are listed by month and then service, after the one that's named" {
-  with_server(() => {
-    expect send("owner", "REPORTS\nLIMIT tide 100") == "END 0\nOK"
-    for id in ["2026-12 a", "2026-11 wave", "2026-11 tide-2", "2026-11 tide"] {
-      expect send("service", "REPORT {id} 3\nEND 0 0 0") == "OK 0"
-    }
-
-    expect send("service", "REPORT 2026-11 tide 7\nUS 1 -5 A\nEND 1 1 -5") == "OK 1"
-    rest = "2026-11 tide-2 3 0 CLEAR\n2026-11 wave 3 0 CLEAR\n2026-12 a 3 0 CLEAR"
-    expect send("owner", "REPORTS") == "2026-11 tide 7 5 CLEAR\n{rest}\nEND 4"
-    expect send("owner", "REPORTS 2026-11 tide") == "{rest}\nEND 3"
-    expect send("owner", "REPORTS 2026-11 zzz") == "2026-12 a 3 0 CLEAR\nEND 1"
-    expect send("owner", "REPORTS 2026-12 a") == "END 0"
-  })
-}
-
-test "a large correction is held until its latest revision is approved" {
-  with_server(() => {
-    send_first_report()
-    expect send("owner", "LIMIT tide 5\nAPPROVE 2026-11 tide 1") == "OK\nERR not_stopped"
-    expect send("service", "REPORT 2026-11 tide 2\nUS 9 9 A\nEND 1 9 9") == "OK 3 STOPPED"
-    expect send("accountant", "COLLECT") == "EMPTY"
-    expect send("owner", "HELD") == "STOPPED 2026-11 tide US 9 9 A\nEND 1"
-    expect send("owner", "REPORTS") == "2026-11 tide 2 8 STOPPED\nEND 1"
-    expect send("owner", "PREVIEW 2026-11 tide") == "PREVIEW 2\n1 9 9 A\nEND 1 9 9"
-
-    expect send("owner", "PREVIEW 2026-11 wave") == "ERR not_stopped"
-    expect send("owner", "APPROVE 2026-11 wave 2") == "ERR not_stopped"
-    expect send("owner", "APPROVE 2026-11 tide 1") == "ERR wrong_revision"
-    expect send("owner", "APPROVE 2026-11 tide 2") == "OK 1"
-    expect send("service", "REPORT 2026-11 tide 2\nUS 9 9 A\nEND 1 9 9") == "OK 0"
-    expect send("accountant", "COLLECT") == "BATCH 1\n1 2026-11 tide US 9 9 A\nEND 1 9 9"
+    expect stored_rows("catalog").is_empty()
   })
 }
 
@@ -260,14 +144,6 @@ test "a connection is closed after a minute of silence, between requests or insi
   })
 }
 
-// Sends the first six lines of a report, which takes just under five minutes.
-fn trickle_report(connection: Str, revision: Int) {
-  expect not write_bytes(connection, "REPORT 2026-11 tide {revision}\n", 45s).is_closed()
-  for _ in 0..5 {
-    expect not write_bytes(connection, "US 1 1 A\n", 50s).is_closed()
-  }
-}
-
 test "each request has five minutes to arrive, though its client is never silent for long" {
   with_server(() => {
     trickle_report("service", 1)
@@ -277,6 +153,120 @@ test "each request has five minutes to arrive, though its client is never silent
     last = write_bytes("service", "US 1 1 A\n", 10s)
     expect last.is_closed() and last.bytes() == ""
     expect send("auditor", "TOTALS") == "OK reported 5 5 accepted 0 0 pending 0 0 held 5 5"
+  })
+}
+
+test "a change that can't be saved isn't confirmed" {
+  with_server(() => {
+    expect send("editor", "TRACK A") == "OK 0"
+    set_disk_fault(:full)
+    expect send("editor", "TRACK B") == "ERR not_saved"
+    set_disk_fault(:ok)
+    expect send("editor", "TRACK B") == "OK 0"
+  })
+}
+
+test "a shutdown doesn't wait for an idle client" {
+  with_server(() => {
+    expect send("editor", "TRACK A") == "OK 0"
+    since = checkpoint()
+    send_sigterm()
+    expect since.exit_codes() == [0]
+    elapsed_ms = checkpoint().at - since.at
+    expect elapsed_ms < 1000
+  })
+}
+
+// ## TRACK and MATCH
+
+test "a track is added to the catalog once" {
+  with_server(() => {
+    expect send("editor", "TRACK A\nTRACK B\r\nTRACK A") == "OK 0\nOK 0\nOK 0"
+    expect stored_rows("catalog").size == 2
+  })
+}
+
+test "a line that's matched while a batch is out enters the next one" {
+  with_server(() => {
+    send_first_report()
+    expect send("accountant", "COLLECT") == first_batch
+    expect send("editor", "MATCH tide B Song B") == "ERR no_such_track"
+    expect send("editor", "TRACK B\nMATCH tide B Song B") == "OK 0\nOK 1"
+
+    expect send("accountant", "COLLECT") == first_batch
+    expect send("accountant", "ACK 1\nEND 2 15 6") == "OK 2 15 6"
+    expect send("accountant", "COLLECT") == "BATCH 2\n1 2026-11 tide US 3 1 B\nEND 1 3 1"
+  })
+}
+
+test "a match wins over an id, and the accountants can accept just half of it" {
+  with_server(() => {
+    expect send("owner", "LIMIT tide 0") == "OK"
+    add_tracks_and_report(["US 10 4 A"])
+    expect send("accountant", "COLLECT") == "BATCH 1\n1 2026-11 tide US 10 4 A\nEND 1 10 4"
+    expect send("accountant", "ACK 1\nEND 1 10 4") == "OK 1 10 4"
+
+    expect send("editor", "MATCH tide B A") == "OK 1"
+    expect send("owner", "REPORTS") == "2026-11 tide 1 0 CLEAR\nEND 1"
+    expect send("accountant", "COLLECT")
+      == "BATCH 2\n1 2026-11 tide US -10 -4 A\n2 2026-11 tide US 10 4 B\nEND 2 0 0"
+    expect send("accountant", "ACK 2\nREJECT 1 closed\nEND 2 0 0") == "OK 1 10 4"
+    expect send("auditor", "TOTALS") == "OK reported 10 4 accepted 20 8 pending 0 0 held -10 -4"
+  })
+}
+
+test "whatever fails, a track, a match or a release is kept whole if it was confirmed" {
+  with_server(() => {
+    send_first_report()
+    expect send("service", "REPORT 2026-12 tide 1\nUS 2 2 C\nDE 1 1 C\nUS 4 4 Song B\nEND 3 7 7")
+      == "OK 3"
+    expect send("accountant", "COLLECT") == first_batch
+    expect send("accountant", "ACK 1\nREJECT 1 why\nEND 2 15 6") == "OK 1 10 4"
+
+    // Each has the reply that it gets the first time, and the one that it gets after that.
+    (request, first, again, freed): (Str, Str, Str, Str) = each(
+      ("TRACK C", "OK 2", "OK 0", "pending 3 3 held 12 7"),
+      ("MATCH tide A Song B", "OK 2", "OK 0", "pending 7 5 held 8 5"),
+      ("RELEASE 2026-11 tide DE A", "OK", "ERR not_rejected", "pending 5 2 held 10 8"),
+    )
+    reply = simulate(() => send("editor", request))
+    expect reply is "" | "ERR not_saved" | "ERR maybe_saved" or reply == first
+
+    retry = send("retry", request)
+    expect retry == again or (retry == first and reply != first)
+    if reply == "ERR not_saved" { expect retry == first }
+
+    power_loss()
+    start([])
+    expect send("auditor", "TOTALS") == "OK reported 25 14 accepted 10 4 {freed}"
+  })
+}
+
+// ## REPORT
+
+test "a report is taken only if it's whole and its control totals match" {
+  with_server(() => {
+    report = "REPORT 2026-11 tide 1\nUS 10 4 A\nDE 5 2 A"
+    for end in ["END 1 15 6", "END 2 14 6", "END 2 15 7"] {
+      expect send("service", "{report}\n{end}") == "ERR wrong_totals"
+    }
+
+    expect send("cut-off", report) == ""
+    close("cut-off")
+    expect send("garbled", "{report}\nUS x 1 A\nEND 2 15 6") == "ERR malformed 4"
+
+    expect send("service", "{report}\nEND 2 15 6") == "OK 2"
+    expect send("service", "{report}\nEND 2 15 6") == "OK 0"
+    expect send("service", "REPORT 2026-11 tide 1\nEND 0 0 0") == "ERR conflict"
+  })
+}
+
+test "a name's limit is in bytes, and not in characters" {
+  with_server(() => {
+    too_long = "REPORT 2026-11 tide 1\nUS 1 1 {"é".repeat(101)}\nEND 1 1 1\n"
+    refusal = write_bytes("first", too_long, 1s)
+    expect refusal.bytes() == "ERR malformed 2\n" and refusal.is_closed()
+    expect revise(1, ["US 1 1 {"é".repeat(100)}"]) == "OK 1"
   })
 }
 
@@ -314,31 +304,6 @@ test "a report that has waited a minute is refused as busy, and can be sent agai
   })
 }
 
-test "a change that can't be saved isn't confirmed" {
-  with_server(() => {
-    expect send("editor", "TRACK A") == "OK 0"
-    set_disk_fault(:full)
-    expect send("editor", "TRACK B") == "ERR not_saved"
-    set_disk_fault(:ok)
-    expect send("editor", "TRACK B") == "OK 0"
-  })
-}
-
-test "a shutdown doesn't wait for an idle client" {
-  with_server(() => {
-    expect send("editor", "TRACK A") == "OK 0"
-    since = checkpoint()
-    send_sigterm()
-    expect since.exit_codes() == [0]
-    elapsed_ms = checkpoint().at - since.at
-    expect elapsed_ms < 1000
-  })
-}
-
-// `simulate` runs each of these many times, with a crash, a power loss, a full disk or a failed
-// sync at each write in turn. Then the client does what a real one would, and sends its request
-// again.
-
 test "whatever fails, a revision is taken whole or not at all, and only once" {
   with_server(() => {
     send_first_report()
@@ -352,6 +317,55 @@ test "whatever fails, a revision is taken whole or not at all, and only once" {
   })
 }
 
+// ## COLLECT and BATCH
+
+test "a batch orders its tracks by the bytes of their ids" {
+  with_server(() => {
+    expect send("editor", "TRACK a\nTRACK 9\nTRACK 10") == "OK 0\nOK 0\nOK 0"
+    add_tracks_and_report(["US 1 1 a", "US 1 1 B", "US 1 1 9", "US 1 1 10"])
+    expect send("accountant", "COLLECT").lines() == [
+      "BATCH 1",
+      "1 2026-11 tide US 1 1 10",
+      "2 2026-11 tide US 1 1 9",
+      "3 2026-11 tide US 1 1 B",
+      "4 2026-11 tide US 1 1 a",
+      "END 4 4 4",
+    ]
+  })
+}
+
+test "a sealed batch reads the same after a correction and a power failure" {
+  with_server(() => {
+    expect send("accountant", "COLLECT\nBATCH 1") == "EMPTY\nERR no_such_batch"
+    send_first_report()
+    expect send("accountant", "COLLECT") == first_batch
+    expect send("service", "REPORT 2026-11 tide 2\nEND 0 0 0") == "OK 3"
+
+    power_loss()
+    start([])
+    expect send("later", "COLLECT") == first_batch
+    expect send("later", "BATCH 1") == first_batch
+  })
+}
+
+test "clients that collect at once get the same batch" {
+  with_server(() => {
+    send_first_report()
+    collected = simulate(only: [], () => tasks.map_index(3, i => send("client-{i}", "COLLECT")))
+    expect collected.all(reply => reply == first_batch)
+  })
+}
+
+test "a second client isn't given a batch that's still on its way to the disk" {
+  with_server(() => {
+    send_first_report()
+    set_disk_fault(:slow(5s))
+    for client in ["first", "second"] { expect write_bytes(client, "COLLECT\n", 1s).bytes() == "" }
+    expect send("reader", "BATCH 1") == "ERR no_such_batch"
+    expect write_bytes("second", "", 20s).bytes() == "{first_batch}\n"
+  })
+}
+
 test "whatever fails, a batch that a client has seen is never sealed differently" {
   with_server(() => {
     send_first_report()
@@ -361,6 +375,70 @@ test "whatever fails, a batch that a client has seen is never sealed differently
     retry = send("retry", "COLLECT")
     is_new = retry == "BATCH 1\n1 2026-11 tide US 9 9 A\nEND 1 9 9"
     expect retry == first_batch or (is_new and not reply.starts_with("BATCH"))
+  })
+}
+
+// ## ACK
+
+test "a wrong acknowledgment is refused, and leaves the batch open" {
+  with_server(() => {
+    send_first_report()
+    expect send("accountant", "COLLECT") == first_batch
+    for end in [
+      "END 1 15 6",
+      "END 2 16 6",
+      "END 2 15 5",
+      "END 2 6 15",
+      "REJECT 1 why\nEND 1 10 4",
+    ] {
+      expect send("accountant", "ACK 1\n{end}") == "ERR wrong_totals"
+    }
+
+    expect send("accountant", "ACK 2\nEND 2 15 6") == "ERR no_such_batch"
+    expect send("accountant", "ACK 1\nREJECT 3 why\nEND 2 15 6") == "ERR no_such_line"
+    expect send("twice", "ACK 1\nREJECT 1 why\nREJECT 1 why\nEND 2 15 6") == "ERR malformed 3"
+    expect send("accountant", "COLLECT") == first_batch
+  })
+}
+
+test "an acknowledgment can be repeated, but not changed" {
+  with_server(() => {
+    send_first_report()
+    expect send("accountant", "COLLECT") == first_batch
+    for _ in 0..2 {
+      expect send("accountant", "ACK 1\nREJECT 1 no contract\nEND 2 15 6") == "OK 1 10 4"
+    }
+
+    expect send("accountant", "ACK 1\nEND 2 15 6") == "ERR acknowledged"
+    expect send("accountant", "COLLECT") == "EMPTY"
+    expect send("accountant", "BATCH 1") == first_batch
+  })
+}
+
+test "a repeated acknowledgment may list its rejections in another order, even after a crash" {
+  with_server(() => {
+    add_tracks_and_report(["US 10 4 A", "US 7 3 B"])
+    expect send("accountant", "COLLECT")
+      == "BATCH 1\n1 2026-11 tide US 10 4 A\n2 2026-11 tide US 7 3 B\nEND 2 17 7"
+    expect send("accountant", "ACK 1\nREJECT 1 early\nREJECT 2 late\nEND 2 17 7") == "OK 0 0 0"
+
+    kill()
+    start([])
+    expect send("later", "ACK 1\nREJECT 2 late\nREJECT 1 early\nEND 2 17 7") == "OK 0 0 0"
+    expect send("later", "ACK 1\nREJECT 1 late\nREJECT 2 early\nEND 2 17 7") == "ERR acknowledged"
+  })
+}
+
+test "of the clients that acknowledge a batch differently at once, only one succeeds" {
+  with_server(() => {
+    send_first_report()
+    expect send("accountant", "COLLECT") == first_batch
+    answers = simulate(only: [], () => {
+      tasks.map_index(2, i => send("client-{i}", "ACK 1\nREJECT {i + 1} why\nEND 2 15 6"))
+    })
+
+    expect answers == ["OK 1 10 4", "ERR acknowledged"]
+      or answers == ["ERR acknowledged", "OK 1 5 2"]
   })
 }
 
@@ -380,30 +458,41 @@ test "whatever fails, a confirmed acknowledgment is kept, and no line is accepte
   })
 }
 
-test "whatever fails, a track, a match or a release is kept whole if it was confirmed" {
+// ## HELD and RELEASE
+
+test "a rejected line is listed with its reason until it's released" {
   with_server(() => {
     send_first_report()
-    expect send("service", "REPORT 2026-12 tide 1\nUS 2 2 C\nDE 1 1 C\nUS 4 4 Song B\nEND 3 7 7")
-      == "OK 3"
     expect send("accountant", "COLLECT") == first_batch
-    expect send("accountant", "ACK 1\nREJECT 1 why\nEND 2 15 6") == "OK 1 10 4"
+    expect send("accountant", "ACK 1\nREJECT 1 no contract\nEND 2 15 6") == "OK 1 10 4"
 
-    // Each has the reply that it gets the first time, and the one that it gets after that.
-    (request, first, again, freed): (Str, Str, Str, Str) = each(
-      ("TRACK C", "OK 2", "OK 0", "pending 3 3 held 12 7"),
-      ("MATCH tide A Song B", "OK 2", "OK 0", "pending 7 5 held 8 5"),
-      ("RELEASE 2026-11 tide DE A", "OK", "ERR not_rejected", "pending 5 2 held 10 8"),
-    )
-    reply = simulate(() => send("editor", request))
-    expect reply is "" | "ERR not_saved" | "ERR maybe_saved" or reply == first
+    unmatched = "UNMATCHED 2026-11 tide US 3 1 Song B"
+    expect send("editor", "HELD")
+      == "REJECTED 2026-11 tide DE 5 2 A no contract\n{unmatched}\nEND 2"
+    expect send("editor", "HELD 2026-11 tide DE A") == "{unmatched}\nEND 1"
+    expect send("editor", "HELD 2026-11 tide US Song B") == "END 0"
 
-    retry = send("retry", request)
-    expect retry == again or (retry == first and reply != first)
-    if reply == "ERR not_saved" { expect retry == first }
+    expect send("editor", "RELEASE 2026-11 tide DE A") == "OK"
+    expect send("editor", "RELEASE 2026-11 tide DE A") == "ERR not_rejected"
+    expect send("accountant", "COLLECT") == "BATCH 2\n1 2026-11 tide DE 5 2 A\nEND 1 5 2"
+  })
+}
 
-    power_loss()
-    start([])
-    expect send("auditor", "TOTALS") == "OK reported 25 14 accepted 10 4 {freed}"
+test "a line that's rejected again has the new reason, and the same release frees it again" {
+  with_server(() => {
+    add_tracks_and_report(["US 10 4 A"])
+    contents = "1 2026-11 tide US 10 4 A\nEND 1 10 4"
+    first_rejection = "ACK 1\nREJECT 1 no contract\nEND 1 10 4"
+    expect send("accountant", "COLLECT") == "BATCH 1\n{contents}"
+    expect send("accountant", first_rejection) == "OK 0 0 0"
+    expect send("editor", "RELEASE 2026-11 tide US A") == "OK"
+
+    expect send("accountant", "COLLECT") == "BATCH 2\n{contents}"
+    expect send("accountant", "ACK 2\nREJECT 1 still none\nEND 1 10 4") == "OK 0 0 0"
+    expect send("accountant", first_rejection) == "OK 0 0 0"
+    expect send("editor", "HELD") == "REJECTED 2026-11 tide US 10 4 A still none\nEND 1"
+    expect send("editor", "RELEASE 2026-11 tide US A") == "OK"
+    expect send("accountant", "COLLECT") == "BATCH 3\n{contents}"
   })
 }
 
@@ -435,89 +524,52 @@ test "after a restart, held lines keep their causes, and can still be freed" {
   })
 }
 
-test "revisions, a match and an acknowledgment that arrive at once leave the latest report" {
+// ## TOTALS
+
+test "the totals follow each line from pending to accepted or held" {
   with_server(() => {
     send_first_report()
+    before_acknowledgment = "OK reported 18 7 accepted 0 0 pending 15 6 held 3 1"
+    expect send("auditor", "TOTALS") == before_acknowledgment
     expect send("accountant", "COLLECT") == first_batch
-    requests: List<Str> = [
-      "REPORT 2026-11 tide 2\nUS 50 50 A\nEND 1 50 50",
-      "REPORT 2026-11 tide 3\nUS 10 4 A\nUS 4 2 Song B\nEND 2 14 6",
-      "REPORT 2026-11 tide 3\nUS 10 4 A\nUS 4 2 Song B\nEND 2 14 6",
-      "MATCH tide A Song B",
-      "ACK 1\nREJECT 1 why\nEND 2 15 6",
-    ]
-    _ = simulate(
-      only: [],
-      () => tasks.map_index(requests.size, i => send("client-{i}", requests[i])),
-    )
+    expect send("auditor", "TOTALS") == before_acknowledgment
 
-    expect send("accountant", "COLLECT") == "BATCH 2\n1 2026-11 tide US 4 2 A\nEND 1 4 2"
-    expect send("auditor", "TOTALS") == "OK reported 14 6 accepted 10 4 pending 4 2 held 0 0"
+    expect send("accountant", "ACK 1\nREJECT 1 why\nEND 2 15 6") == "OK 1 10 4"
+    expect send("service", "REPORT 2026-12 tide 1\nUS 100 -40 A\nEND 1 100 -40") == "OK 1"
+    expect send("auditor", "TOTALS") == "OK reported 118 -33 accepted 10 4 pending 100 -40 held 8 3"
+    expect send("auditor", "TOTALS 2026-11 tide")
+      == "OK reported 18 7 accepted 10 4 pending 0 0 held 8 3"
+    expect send("auditor", "TOTALS 2026-11 wave") == empty_books
   })
 }
 
-// ## Large corrections
+// ## REPORTS
 
-// Sends a revision of one of tide's reports, with the right totals.
-fn revise(
-  revision: Int,
-  lines: [Str],
-  month: Str = "2026-11",
-  connection: Str = "service",
-) -> Text {
-  var request = "REPORT {month} tide {revision}\n", plays = 0, cents = 0
-  for line in lines {
-    parsed = protocol.parse_report_line(line) else panic("a bad line")
-    request.add("{line}\n")
-    plays += parsed.plays
-    cents += parsed.cents
-  }
-
-  send(connection, "{request}END {lines.size} {plays} {cents}")
-}
-
-const limited_batch: Str = """
-  BATCH 1
-  1 2026-11 tide DE 500 200 A
-  2 2026-11 tide US 1000 400 A
-  3 2026-11 tide US 250 100 B
-  END 3 1750 700
-  """
-
-// Gives tide a limit of 100, and leaves its first revision in `limited_batch`.
-fn collect_limited_report() {
-  expect send("owner", "TRACK A\nTRACK B\nLIMIT tide 100") == "OK 0\nOK 0\nOK"
-  expect revise(1, ["US 1000 400 A", "DE 500 200 A", "US 250 100 B"]) == "OK 3"
-  expect send("accountant", "COLLECT") == limited_batch
-}
-
-fn accept_limited_report() {
-  collect_limited_report()
-  expect send("accountant", "ACK 1\nEND 3 1750 700") == "OK 3 1750 700"
-}
-
-fn stop_limited_report() {
-  accept_limited_report()
-  expect revise(2, ["US 1000 400 A"]) == "OK 2 STOPPED"
-}
-
-test "a report that's cut off is stopped, and once it's mended only the real change is booked" {
+test "reports are listed by month and then service, after the one that's named" {
   with_server(() => {
-    stop_limited_report()
-    expect revise(2, ["US 1000 400 A"]) == "OK 0 STOPPED"
-    expect send("accountant", "COLLECT") == "EMPTY"
-    expect send("auditor", "TOTALS")
-      == "OK reported 1000 400 accepted 1750 700 pending 0 0 held -750 -300"
-    expect send("owner", "PREVIEW 2026-11 tide")
-      == "PREVIEW 2\n1 -500 -200 A\n1 -250 -100 B\nEND 2 -750 -300"
+    expect send("owner", "REPORTS\nLIMIT tide 100") == "END 0\nOK"
+    for id in ["2026-12 a", "2026-11 wave", "2026-11 tide-2", "2026-11 tide"] {
+      expect send("service", "REPORT {id} 3\nEND 0 0 0") == "OK 0"
+    }
 
-    expect revise(3, ["US 1000 400 A", "DE 500 200 A", "US 260 104 B"]) == "OK 2 STOPPED"
-    expect send("owner", "REPORTS") == "2026-11 tide 3 604 STOPPED\nEND 1"
-    expect send("owner", "APPROVE 2026-11 tide 2") == "ERR wrong_revision"
-    expect send("owner", "APPROVE 2026-11 tide 3") == "OK 1"
-    expect send("owner", "APPROVE 2026-11 tide 3") == "ERR not_stopped"
-    expect send("owner", "REPORTS") == "2026-11 tide 3 0 CLEAR\nEND 1"
-    expect send("accountant", "COLLECT") == "BATCH 2\n1 2026-11 tide US 10 4 B\nEND 1 10 4"
+    expect send("service", "REPORT 2026-11 tide 7\nUS 1 -5 A\nEND 1 1 -5") == "OK 1"
+    rest = "2026-11 tide-2 3 0 CLEAR\n2026-11 wave 3 0 CLEAR\n2026-12 a 3 0 CLEAR"
+    expect send("owner", "REPORTS") == "2026-11 tide 7 5 CLEAR\n{rest}\nEND 4"
+    expect send("owner", "REPORTS 2026-11 tide") == "{rest}\nEND 3"
+    expect send("owner", "REPORTS 2026-11 zzz") == "2026-12 a 3 0 CLEAR\nEND 1"
+    expect send("owner", "REPORTS 2026-12 a") == "END 0"
+  })
+}
+
+// ## LIMIT, and the stops that it leads to
+
+test "a service's limit can be set, changed and removed, even before its first report" {
+  with_server(() => {
+    expect send("owner", "LIMIT tide\nLIMIT tide none") == "OK none\nOK"
+    for limit in ["100", "0", "9223372036854775807", "none"] {
+      expect send("owner", "LIMIT tide {limit}") == "OK"
+      expect send("owner", "LIMIT tide\nLIMIT wave") == "OK {limit}\nOK none"
+    }
   })
 }
 
@@ -548,6 +600,19 @@ test "a new name moves nothing if it's matched, and all of its cents twice if it
     expect send("owner", "PREVIEW 2026-11 tide") == "PREVIEW 3\nEND 0 0 0"
     expect send("owner", "APPROVE 2026-11 tide 3") == "OK 0"
     expect send("accountant", "COLLECT") == "EMPTY"
+  })
+}
+
+test "a lowered limit stops a report only at the next revision that adds to its movement" {
+  with_server(() => {
+    accept_limited_report()
+    expect revise(2, ["US 1000 400 A", "DE 500 200 A", "US 250 160 B"]) == "OK 1"
+    expect send("owner", "LIMIT tide 10") == "OK"
+    expect revise(3, ["US 1000 400 A", "DE 500 200 A", "US 900 160 B"]) == "OK 1"
+    expect send("owner", "REPORTS") == "2026-11 tide 3 60 CLEAR\nEND 1"
+    expect revise(4, ["US 1000 400 A", "DE 500 200 A", "US 900 159 B"]) == "OK 1 STOPPED"
+    expect send("owner", "REPORTS") == "2026-11 tide 4 61 STOPPED\nEND 1"
+    expect send("owner", "LIMIT tide -1") == "ERR malformed 1"
   })
 }
 
@@ -586,34 +651,15 @@ test "a stop leaves other months alone, and outlasts its limit and a crash" {
   })
 }
 
-test "a lowered limit stops a report only at the next revision that adds to its movement" {
+test "a movement that's under the limit still counts after a power failure" {
   with_server(() => {
     accept_limited_report()
-    expect revise(2, ["US 1000 400 A", "DE 500 200 A", "US 250 160 B"]) == "OK 1"
-    expect send("owner", "LIMIT tide 10") == "OK"
-    expect revise(3, ["US 1000 400 A", "DE 500 200 A", "US 900 160 B"]) == "OK 1"
-    expect send("owner", "REPORTS") == "2026-11 tide 3 60 CLEAR\nEND 1"
-    expect revise(4, ["US 1000 400 A", "DE 500 200 A", "US 900 159 B"]) == "OK 1 STOPPED"
-    expect send("owner", "REPORTS") == "2026-11 tide 4 61 STOPPED\nEND 1"
-    expect send("owner", "LIMIT tide -1") == "ERR malformed 1"
-  })
-}
+    expect revise(2, ["US 1000 400 A", "DE 500 200 A"]) == "OK 1"
 
-test "a preview lists 1,000 tracks, and its last line covers them all" {
-  with_server(() => {
-    // These come first, since they take long enough for an idle connection to be closed.
-    tracks = List.filled_by(1_001, i => "T{i.zero_pad(4)}")
-    for id in tracks { expect send("editor", "TRACK {id}") == "OK 0" }
-    accept_limited_report()
-
-    first = tracks.map(id => "US 1 1 {id}")
-    expect revise(1, first.map(line => line[..]), month: "2026-12") == "OK 1001"
-    second = tracks.map(id => "US 2 3 {id}")
-    expect revise(2, second.map(line => line[..]), month: "2026-12") == "OK 1001 STOPPED"
-
-    listed = tracks[..1_000].map(id => "1 2 3 {id}").join("\n")
-    expect send("owner", "PREVIEW 2026-12 tide") == "PREVIEW 2\n{listed}\nEND 1001 2002 3003"
-    expect send("owner", "APPROVE 2026-12 tide 2") == "OK 1001"
+    power_loss()
+    start([])
+    expect send("later", "REPORT 2026-11 tide 3\nUS 1000 401 A\nDE 500 200 A\nEND 2 1500 601")
+      == "OK 1 STOPPED"
   })
 }
 
@@ -651,15 +697,116 @@ test "whatever fails, a revision is never kept without its stop, and its movemen
   })
 }
 
-test "a movement that's under the limit still counts after a power failure" {
-  with_server(() => {
-    accept_limited_report()
-    expect revise(2, ["US 1000 400 A", "DE 500 200 A"]) == "OK 1"
+// ## PREVIEW
 
-    power_loss()
-    start([])
-    expect send("later", "REPORT 2026-11 tide 3\nUS 1000 401 A\nDE 500 200 A\nEND 2 1500 601")
-      == "OK 1 STOPPED"
+test "a preview shows the money of a renamed track, before and after it's matched" {
+  with_server(() => {
+    send_january_report()
+    expect send("accountant", "COLLECT") == "BATCH 1\n1 2027-01 tide US 1000 400 A\nEND 1 1000 400"
+    expect send("accountant", "ACK 1\nEND 1 1000 400") == "OK 1 1000 400"
+    expect send("owner", "LIMIT tide 100") == "OK"
+    expect revise_january(2, ["US 1000 90000 A (Live)"]) == "OK 2 STOPPED"
+    expect send("owner", "PREVIEW 2027-01 tide")
+      == "PREVIEW 2\n1 -1000 -400 A\nUNMATCHED 1 1000 90000\nEND 1 -1000 -400"
+
+    expect send("editor", "MATCH tide A A (Live)") == "OK 1"
+    expect send("owner", "PREVIEW 2027-01 tide") == "PREVIEW 2\n1 0 89600 A\nEND 1 0 89600"
+  })
+}
+
+test "a preview counts just its own report's unmatched lines, from any revision" {
+  with_server(() => {
+    send_january_report()
+    expect revise_january(2, ["US 1000 400 A", "DE 50 20 Song"]) == "OK 1"
+    expect send("service", "REPORT 2027-01 wave 1\nUS 5 2 Song\nEND 1 5 2") == "OK 1"
+    expect send("owner", "LIMIT tide 100") == "OK"
+    expect revise_january(3, ["DE 50 20 Song", "US 0 -20 Song"]) == "OK 2 STOPPED"
+    expect send("owner", "PREVIEW 2027-01 tide") == "PREVIEW 3\nUNMATCHED 2 50 0\nEND 0 0 0"
+    expect send("owner", "APPROVE 2027-01 tide 3") == "OK 0"
+  })
+}
+
+test "a preview shows unmatched lines that add up to nothing" {
+  with_server(() => {
+    send_january_report()
+    expect send("owner", "LIMIT tide 100") == "OK"
+    expect revise_january(2, ["US 0 900 Song", "US 0 -900 Tune"]) == "OK 3 STOPPED"
+    expect send("owner", "PREVIEW 2027-01 tide") == "PREVIEW 2\nUNMATCHED 2 0 0\nEND 0 0 0"
+  })
+}
+
+test "a preview leaves out a rejected line until it's released" {
+  with_server(() => {
+    add_tracks_and_report(["US 10 4 A"])
+    expect send("accountant", "COLLECT") == "BATCH 1\n1 2026-11 tide US 10 4 A\nEND 1 10 4"
+    expect send("accountant", "ACK 1\nREJECT 1 why\nEND 1 10 4") == "OK 0 0 0"
+    expect send("owner", "LIMIT tide 5") == "OK"
+    expect revise(2, ["US 10 4 A", "US 7 3 B", "DE 9 6 Song"]) == "OK 2 STOPPED"
+    expect send("owner", "PREVIEW 2026-11 tide") == "PREVIEW 2\n1 7 3 B\nUNMATCHED 1 9 6\nEND 1 7 3"
+
+    expect send("editor", "RELEASE 2026-11 tide US A") == "OK"
+    expect send("owner", "PREVIEW 2026-11 tide")
+      == "PREVIEW 2\n1 10 4 A\n1 7 3 B\nUNMATCHED 1 9 6\nEND 2 17 7"
+    expect send("owner", "APPROVE 2026-11 tide 2") == "OK 2"
+  })
+}
+
+test "a preview lists 1,000 tracks, and its last line covers them all" {
+  with_server(() => {
+    // These come first, since they take long enough for an idle connection to be closed.
+    tracks = List.filled_by(1_001, i => "T{i.zero_pad(4)}")
+    for id in tracks { expect send("editor", "TRACK {id}") == "OK 0" }
+    accept_limited_report()
+
+    first = tracks.map(id => "US 1 1 {id}")
+    expect revise(1, first.map(line => line[..]), month: "2026-12") == "OK 1001"
+    second = tracks.map(id => "US 2 3 {id}")
+    expect revise(2, second.map(line => line[..]), month: "2026-12") == "OK 1001 STOPPED"
+
+    listed = tracks[..1_000].map(id => "1 2 3 {id}").join("\n")
+    expect send("owner", "PREVIEW 2026-12 tide") == "PREVIEW 2\n{listed}\nEND 1001 2002 3003"
+    expect send("owner", "APPROVE 2026-12 tide 2") == "OK 1001"
+  })
+}
+
+// ## APPROVE
+
+test "a large correction is held until its latest revision is approved" {
+  with_server(() => {
+    send_first_report()
+    expect send("owner", "LIMIT tide 5\nAPPROVE 2026-11 tide 1") == "OK\nERR not_stopped"
+    expect send("service", "REPORT 2026-11 tide 2\nUS 9 9 A\nEND 1 9 9") == "OK 3 STOPPED"
+    expect send("accountant", "COLLECT") == "EMPTY"
+    expect send("owner", "HELD") == "STOPPED 2026-11 tide US 9 9 A\nEND 1"
+    expect send("owner", "REPORTS") == "2026-11 tide 2 8 STOPPED\nEND 1"
+    expect send("owner", "PREVIEW 2026-11 tide") == "PREVIEW 2\n1 9 9 A\nEND 1 9 9"
+
+    expect send("owner", "PREVIEW 2026-11 wave") == "ERR not_stopped"
+    expect send("owner", "APPROVE 2026-11 wave 2") == "ERR not_stopped"
+    expect send("owner", "APPROVE 2026-11 tide 1") == "ERR wrong_revision"
+    expect send("owner", "APPROVE 2026-11 tide 2") == "OK 1"
+    expect send("service", "REPORT 2026-11 tide 2\nUS 9 9 A\nEND 1 9 9") == "OK 0"
+    expect send("accountant", "COLLECT") == "BATCH 1\n1 2026-11 tide US 9 9 A\nEND 1 9 9"
+  })
+}
+
+test "a report that's cut off is stopped, and once it's mended only the real change is booked" {
+  with_server(() => {
+    stop_limited_report()
+    expect revise(2, ["US 1000 400 A"]) == "OK 0 STOPPED"
+    expect send("accountant", "COLLECT") == "EMPTY"
+    expect send("auditor", "TOTALS")
+      == "OK reported 1000 400 accepted 1750 700 pending 0 0 held -750 -300"
+    expect send("owner", "PREVIEW 2026-11 tide")
+      == "PREVIEW 2\n1 -500 -200 A\n1 -250 -100 B\nEND 2 -750 -300"
+
+    expect revise(3, ["US 1000 400 A", "DE 500 200 A", "US 260 104 B"]) == "OK 2 STOPPED"
+    expect send("owner", "REPORTS") == "2026-11 tide 3 604 STOPPED\nEND 1"
+    expect send("owner", "APPROVE 2026-11 tide 2") == "ERR wrong_revision"
+    expect send("owner", "APPROVE 2026-11 tide 3") == "OK 1"
+    expect send("owner", "APPROVE 2026-11 tide 3") == "ERR not_stopped"
+    expect send("owner", "REPORTS") == "2026-11 tide 3 0 CLEAR\nEND 1"
+    expect send("accountant", "COLLECT") == "BATCH 2\n1 2026-11 tide US 10 4 B\nEND 1 10 4"
   })
 }
 
@@ -680,40 +827,7 @@ test "whatever fails, an approval is kept whole if it was confirmed" {
   })
 }
 
-test "an approval that races with a revision and a collection never lets that revision through" {
-  with_server(() => {
-    stop_limited_report()
-    requests: List<Str> = [
-      "APPROVE 2026-11 tide 2",
-      "APPROVE 2026-11 tide 2",
-      "REPORT 2026-11 tide 3\nEND 0 0 0",
-      "COLLECT",
-    ]
-    answers =
-      simulate(only: [], () => tasks.map_index(requests.size, i => send("client-{i}", requests[i])))
-
-    approvals = answers[..2].count(answer => answer == "OK 2")
-    refusals = answers[..2].count(answer => answer is "ERR not_stopped" | "ERR wrong_revision")
-    expect approvals <= 1 and approvals + refusals == 2
-    expect answers[2] == "OK 1 STOPPED"
-
-    approved =
-      "BATCH 2\n1 2026-11 tide DE -500 -200 A\n2 2026-11 tide US -250 -100 B\nEND 2 -750 -300"
-    expect answers[3] == "EMPTY" or (answers[3] == approved and approvals == 1)
-    expect send("accountant", "COLLECT") == answers[3]
-    movement = if approvals == 1 { 400 } else { 700 }
-    expect send("owner", "REPORTS") == "2026-11 tide 3 {movement} STOPPED\nEND 1"
-  })
-}
-
-// ## Withdrawals
-
-const mistaken_lines: List<Str> = ["US 1000 400 A", "US 250 100 B", "DE 50 20 Song"]
-
-fn send_mistaken_report() {
-  expect send("editor", "TRACK A\nTRACK B") == "OK 0\nOK 0"
-  expect revise(1, mistaken_lines, month: "2026-12") == "OK 3"
-}
+// ## WITHDRAW, and the late copies that it turns away
 
 test "a report for the wrong month is withdrawn, and the right ones are then taken" {
   with_server(() => {
@@ -816,58 +930,6 @@ test "withdrawing and resending neither books a report twice nor gets round its 
   })
 }
 
-test "whatever fails, a withdrawal is kept whole if it was confirmed" {
-  with_server(() => {
-    send_mistaken_report()
-    reply = simulate(() => send("owner", "WITHDRAW 2026-12 tide 1"))
-    expect reply is "OK 3" | "" | "ERR not_saved" | "ERR maybe_saved"
-
-    power_loss()
-    start([])
-    retry = send("later", "WITHDRAW 2026-12 tide 1")
-    expect retry == "ERR no_such_report" or (retry == "OK 3" and reply != retry)
-    if reply == "ERR not_saved" { expect retry == "OK 3" }
-    expect revise(1, mistaken_lines, month: "2026-12", connection: "later") == "ERR withdrawn"
-    expect send("later", "REPORTS\nTOTALS") == "END 0\n{empty_books}"
-  })
-}
-
-test "of two withdrawals, a revision and a collection at once, no batch has a withdrawn line" {
-  with_server(() => {
-    send_first_report()
-    requests: List<Str> = [
-      "WITHDRAW 2026-11 tide 1",
-      "WITHDRAW 2026-11 tide 1",
-      "REPORT 2026-11 tide 2\nUS 9 9 A\nEND 1 9 9",
-      "COLLECT",
-    ]
-    answers =
-      simulate(only: [], () => tasks.map_index(requests.size, i => send("client-{i}", requests[i])))
-
-    withdrawn = answers[..2].count(answer => answer == "OK 3")
-    refused = answers[..2].count(
-      answer => answer is "ERR no_such_report" | "ERR wrong_revision" | "ERR collected"
-    )
-    expect withdrawn <= 1 and withdrawn + refused == 2
-    expect answers[2] == if withdrawn == 1 { "OK 1" } else { "OK 3" }
-
-    revised = "BATCH 1\n1 2026-11 tide US 9 9 A\nEND 1 9 9"
-    expect answers[3] == revised or answers[3] == if withdrawn == 1 { "EMPTY" } else { first_batch }
-    expect send("auditor", "TOTALS") == "OK reported 9 9 accepted 0 0 pending 9 9 held 0 0"
-  })
-}
-
-// ## Late copies of a withdrawn revision
-
-fn send_january_report() {
-  expect send("editor", "TRACK A\nTRACK B") == "OK 0\nOK 0"
-  expect revise_january(1, ["US 1000 400 A"]) == "OK 1"
-}
-
-fn revise_january(revision: Int, lines: [Str]) -> Text { revise(revision, lines, month: "2027-01") }
-
-const january_report: Str = "REPORT 2027-01 tide 1\nUS 1000 400 A\nEND 1 1000 400"
-
 test "a report for the wrong month doesn't come back once it's withdrawn, even after a crash" {
   with_server(() => {
     send_january_report()
@@ -914,96 +976,6 @@ test "a mistyped revision stays gone, and the one before it can be sent again" {
   })
 }
 
-test "a report stays withdrawn, whether its copies arrive just before the withdrawal or after" {
-  with_server(() => {
-    send_january_report()
-    requests: List<Str> = [january_report, "WITHDRAW 2027-01 tide 1", january_report]
-    answers =
-      simulate(only: [], () => tasks.map_index(requests.size, i => send("client-{i}", requests[i])))
-
-    expect answers[1] == "OK 1"
-    expect [0, 2].all(i => answers[i] is "OK 0" | "ERR withdrawn")
-    expect send("auditor", "REPORTS\nTOTALS") == "END 0\n{empty_books}"
-  })
-}
-
-// ## Unmatched lines in a preview
-
-test "a preview shows the money of a renamed track, before and after it's matched" {
-  with_server(() => {
-    send_january_report()
-    expect send("accountant", "COLLECT") == "BATCH 1\n1 2027-01 tide US 1000 400 A\nEND 1 1000 400"
-    expect send("accountant", "ACK 1\nEND 1 1000 400") == "OK 1 1000 400"
-    expect send("owner", "LIMIT tide 100") == "OK"
-    expect revise_january(2, ["US 1000 90000 A (Live)"]) == "OK 2 STOPPED"
-    expect send("owner", "PREVIEW 2027-01 tide")
-      == "PREVIEW 2\n1 -1000 -400 A\nUNMATCHED 1 1000 90000\nEND 1 -1000 -400"
-
-    expect send("editor", "MATCH tide A A (Live)") == "OK 1"
-    expect send("owner", "PREVIEW 2027-01 tide") == "PREVIEW 2\n1 0 89600 A\nEND 1 0 89600"
-  })
-}
-
-test "a preview counts just its own report's unmatched lines, from any revision" {
-  with_server(() => {
-    send_january_report()
-    expect revise_january(2, ["US 1000 400 A", "DE 50 20 Song"]) == "OK 1"
-    expect send("service", "REPORT 2027-01 wave 1\nUS 5 2 Song\nEND 1 5 2") == "OK 1"
-    expect send("owner", "LIMIT tide 100") == "OK"
-    expect revise_january(3, ["DE 50 20 Song", "US 0 -20 Song"]) == "OK 2 STOPPED"
-    expect send("owner", "PREVIEW 2027-01 tide") == "PREVIEW 3\nUNMATCHED 2 50 0\nEND 0 0 0"
-    expect send("owner", "APPROVE 2027-01 tide 3") == "OK 0"
-  })
-}
-
-test "a preview shows unmatched lines that add up to nothing" {
-  with_server(() => {
-    send_january_report()
-    expect send("owner", "LIMIT tide 100") == "OK"
-    expect revise_january(2, ["US 0 900 Song", "US 0 -900 Tune"]) == "OK 3 STOPPED"
-    expect send("owner", "PREVIEW 2027-01 tide") == "PREVIEW 2\nUNMATCHED 2 0 0\nEND 0 0 0"
-  })
-}
-
-// ## Cases that no other test spells out
-
-fn add_tracks_and_report(lines: [Str]) {
-  expect send("editor", "TRACK A\nTRACK B") == "OK 0\nOK 0"
-  expect revise(1, lines) == "OK {lines.size}"
-}
-
-test "a match wins over an id, and the accountants can accept just half of it" {
-  with_server(() => {
-    expect send("owner", "LIMIT tide 0") == "OK"
-    add_tracks_and_report(["US 10 4 A"])
-    expect send("accountant", "COLLECT") == "BATCH 1\n1 2026-11 tide US 10 4 A\nEND 1 10 4"
-    expect send("accountant", "ACK 1\nEND 1 10 4") == "OK 1 10 4"
-
-    expect send("editor", "MATCH tide B A") == "OK 1"
-    expect send("owner", "REPORTS") == "2026-11 tide 1 0 CLEAR\nEND 1"
-    expect send("accountant", "COLLECT")
-      == "BATCH 2\n1 2026-11 tide US -10 -4 A\n2 2026-11 tide US 10 4 B\nEND 2 0 0"
-    expect send("accountant", "ACK 2\nREJECT 1 closed\nEND 2 0 0") == "OK 1 10 4"
-    expect send("auditor", "TOTALS") == "OK reported 10 4 accepted 20 8 pending 0 0 held -10 -4"
-  })
-}
-
-test "a preview leaves out a rejected line until it's released" {
-  with_server(() => {
-    add_tracks_and_report(["US 10 4 A"])
-    expect send("accountant", "COLLECT") == "BATCH 1\n1 2026-11 tide US 10 4 A\nEND 1 10 4"
-    expect send("accountant", "ACK 1\nREJECT 1 why\nEND 1 10 4") == "OK 0 0 0"
-    expect send("owner", "LIMIT tide 5") == "OK"
-    expect revise(2, ["US 10 4 A", "US 7 3 B", "DE 9 6 Song"]) == "OK 2 STOPPED"
-    expect send("owner", "PREVIEW 2026-11 tide") == "PREVIEW 2\n1 7 3 B\nUNMATCHED 1 9 6\nEND 1 7 3"
-
-    expect send("editor", "RELEASE 2026-11 tide US A") == "OK"
-    expect send("owner", "PREVIEW 2026-11 tide")
-      == "PREVIEW 2\n1 10 4 A\n1 7 3 B\nUNMATCHED 1 9 6\nEND 2 17 7"
-    expect send("owner", "APPROVE 2026-11 tide 2") == "OK 2"
-  })
-}
-
 test "a late copy adds no movement, and the same revision with other totals does" {
   with_server(() => {
     expect send("owner", "TRACK A\nTRACK B\nLIMIT tide 5") == "OK 0\nOK 0\nOK"
@@ -1018,58 +990,105 @@ test "a late copy adds no movement, and the same revision with other totals does
   })
 }
 
-test "a line that's rejected again has the new reason, and the same release frees it again" {
+test "whatever fails, a withdrawal is kept whole if it was confirmed" {
   with_server(() => {
-    add_tracks_and_report(["US 10 4 A"])
-    contents = "1 2026-11 tide US 10 4 A\nEND 1 10 4"
-    first_rejection = "ACK 1\nREJECT 1 no contract\nEND 1 10 4"
-    expect send("accountant", "COLLECT") == "BATCH 1\n{contents}"
-    expect send("accountant", first_rejection) == "OK 0 0 0"
-    expect send("editor", "RELEASE 2026-11 tide US A") == "OK"
+    send_mistaken_report()
+    reply = simulate(() => send("owner", "WITHDRAW 2026-12 tide 1"))
+    expect reply is "OK 3" | "" | "ERR not_saved" | "ERR maybe_saved"
 
-    expect send("accountant", "COLLECT") == "BATCH 2\n{contents}"
-    expect send("accountant", "ACK 2\nREJECT 1 still none\nEND 1 10 4") == "OK 0 0 0"
-    expect send("accountant", first_rejection) == "OK 0 0 0"
-    expect send("editor", "HELD") == "REJECTED 2026-11 tide US 10 4 A still none\nEND 1"
-    expect send("editor", "RELEASE 2026-11 tide US A") == "OK"
-    expect send("accountant", "COLLECT") == "BATCH 3\n{contents}"
-  })
-}
-
-test "a repeated acknowledgment may list its rejections in another order, even after a crash" {
-  with_server(() => {
-    add_tracks_and_report(["US 10 4 A", "US 7 3 B"])
-    expect send("accountant", "COLLECT")
-      == "BATCH 1\n1 2026-11 tide US 10 4 A\n2 2026-11 tide US 7 3 B\nEND 2 17 7"
-    expect send("accountant", "ACK 1\nREJECT 1 early\nREJECT 2 late\nEND 2 17 7") == "OK 0 0 0"
-
-    kill()
+    power_loss()
     start([])
-    expect send("later", "ACK 1\nREJECT 2 late\nREJECT 1 early\nEND 2 17 7") == "OK 0 0 0"
-    expect send("later", "ACK 1\nREJECT 1 late\nREJECT 2 early\nEND 2 17 7") == "ERR acknowledged"
+    retry = send("later", "WITHDRAW 2026-12 tide 1")
+    expect retry == "ERR no_such_report" or (retry == "OK 3" and reply != retry)
+    if reply == "ERR not_saved" { expect retry == "OK 3" }
+    expect revise(1, mistaken_lines, month: "2026-12", connection: "later") == "ERR withdrawn"
+    expect send("later", "REPORTS\nTOTALS") == "END 0\n{empty_books}"
   })
 }
 
-test "a batch orders its tracks by the bytes of their ids" {
+// ## Different commands at once
+
+test "revisions, a match and an acknowledgment that arrive at once leave the latest report" {
   with_server(() => {
-    expect send("editor", "TRACK a\nTRACK 9\nTRACK 10") == "OK 0\nOK 0\nOK 0"
-    add_tracks_and_report(["US 1 1 a", "US 1 1 B", "US 1 1 9", "US 1 1 10"])
-    expect send("accountant", "COLLECT").lines() == [
-      "BATCH 1",
-      "1 2026-11 tide US 1 1 10",
-      "2 2026-11 tide US 1 1 9",
-      "3 2026-11 tide US 1 1 B",
-      "4 2026-11 tide US 1 1 a",
-      "END 4 4 4",
+    send_first_report()
+    expect send("accountant", "COLLECT") == first_batch
+    requests: List<Str> = [
+      "REPORT 2026-11 tide 2\nUS 50 50 A\nEND 1 50 50",
+      "REPORT 2026-11 tide 3\nUS 10 4 A\nUS 4 2 Song B\nEND 2 14 6",
+      "REPORT 2026-11 tide 3\nUS 10 4 A\nUS 4 2 Song B\nEND 2 14 6",
+      "MATCH tide A Song B",
+      "ACK 1\nREJECT 1 why\nEND 2 15 6",
     ]
+    _ = simulate(
+      only: [],
+      () => tasks.map_index(requests.size, i => send("client-{i}", requests[i])),
+    )
+
+    expect send("accountant", "COLLECT") == "BATCH 2\n1 2026-11 tide US 4 2 A\nEND 1 4 2"
+    expect send("auditor", "TOTALS") == "OK reported 14 6 accepted 10 4 pending 4 2 held 0 0"
   })
 }
 
-test "a name's limit is in bytes, and not in characters" {
+test "an approval that races with a revision and a collection never lets that revision through" {
   with_server(() => {
-    too_long = "REPORT 2026-11 tide 1\nUS 1 1 {"é".repeat(101)}\nEND 1 1 1\n"
-    refusal = write_bytes("first", too_long, 1s)
-    expect refusal.bytes() == "ERR malformed 2\n" and refusal.is_closed()
-    expect revise(1, ["US 1 1 {"é".repeat(100)}"]) == "OK 1"
+    stop_limited_report()
+    requests: List<Str> = [
+      "APPROVE 2026-11 tide 2",
+      "APPROVE 2026-11 tide 2",
+      "REPORT 2026-11 tide 3\nEND 0 0 0",
+      "COLLECT",
+    ]
+    answers =
+      simulate(only: [], () => tasks.map_index(requests.size, i => send("client-{i}", requests[i])))
+
+    approvals = answers[..2].count(answer => answer == "OK 2")
+    refusals = answers[..2].count(answer => answer is "ERR not_stopped" | "ERR wrong_revision")
+    expect approvals <= 1 and approvals + refusals == 2
+    expect answers[2] == "OK 1 STOPPED"
+
+    approved =
+      "BATCH 2\n1 2026-11 tide DE -500 -200 A\n2 2026-11 tide US -250 -100 B\nEND 2 -750 -300"
+    expect answers[3] == "EMPTY" or (answers[3] == approved and approvals == 1)
+    expect send("accountant", "COLLECT") == answers[3]
+    movement = if approvals == 1 { 400 } else { 700 }
+    expect send("owner", "REPORTS") == "2026-11 tide 3 {movement} STOPPED\nEND 1"
+  })
+}
+
+test "of two withdrawals, a revision and a collection at once, no batch has a withdrawn line" {
+  with_server(() => {
+    send_first_report()
+    requests: List<Str> = [
+      "WITHDRAW 2026-11 tide 1",
+      "WITHDRAW 2026-11 tide 1",
+      "REPORT 2026-11 tide 2\nUS 9 9 A\nEND 1 9 9",
+      "COLLECT",
+    ]
+    answers =
+      simulate(only: [], () => tasks.map_index(requests.size, i => send("client-{i}", requests[i])))
+
+    withdrawn = answers[..2].count(answer => answer == "OK 3")
+    refused = answers[..2].count(
+      answer => answer is "ERR no_such_report" | "ERR wrong_revision" | "ERR collected"
+    )
+    expect withdrawn <= 1 and withdrawn + refused == 2
+    expect answers[2] == if withdrawn == 1 { "OK 1" } else { "OK 3" }
+
+    revised = "BATCH 1\n1 2026-11 tide US 9 9 A\nEND 1 9 9"
+    expect answers[3] == revised or answers[3] == if withdrawn == 1 { "EMPTY" } else { first_batch }
+    expect send("auditor", "TOTALS") == "OK reported 9 9 accepted 0 0 pending 9 9 held 0 0"
+  })
+}
+
+test "a report stays withdrawn, whether its copies arrive just before the withdrawal or after" {
+  with_server(() => {
+    send_january_report()
+    requests: List<Str> = [january_report, "WITHDRAW 2027-01 tide 1", january_report]
+    answers =
+      simulate(only: [], () => tasks.map_index(requests.size, i => send("client-{i}", requests[i])))
+
+    expect answers[1] == "OK 1"
+    expect [0, 2].all(i => answers[i] is "OK 0" | "ERR withdrawn")
+    expect send("auditor", "REPORTS\nTOTALS") == "END 0\n{empty_books}"
   })
 }
