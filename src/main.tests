@@ -19,13 +19,27 @@ fn send(connection: Str, request: Str) -> Text {
   write_bytes(connection, "{request}\n", 10s).bytes().utf8_lossy().trim_end()
 }
 
-// Sends a revision of one of tide's reports, with the right totals.
-fn revise(
-  revision: Int,
-  lines: [Str],
-  month: Str = "2026-11",
-  connection: Str = "service",
-) -> Text {
+// Sends each request from a client of its own, and returns the replies. The test runs many times,
+// so that they arrive in different orders.
+fn send_at_once(requests: [Str]) -> List<Text> {
+  simulate(only: [], () => tasks.map_index(requests.size, i => send("client-{i}", requests[i])))
+}
+
+// The test runs many times, with a crash, a power loss, a full disk or a failed sync at each of the
+// request's writes in turn. A "whatever fails" test then does what a real client would, and sends
+// its request again.
+fn send_through_faults(connection: Str, request: Str) -> Text {
+  simulate(() => send(connection, request))
+}
+
+// This closes every connection, so the test has to go on with new ones.
+fn restart_after_power_loss() {
+  power_loss()
+  start([])
+}
+
+// The request for a revision of one of tide's reports, with the right totals.
+fn report_request(revision: Int, lines: [Str], month: Str = "2026-11") -> Text {
   var request = "REPORT {month} tide {revision}\n", plays = 0, cents = 0
   for line in lines {
     parsed = protocol.parse_report_line(line) else panic("a bad line")
@@ -34,7 +48,11 @@ fn revise(
     cents += parsed.cents
   }
 
-  send(connection, "{request}END {lines.size} {plays} {cents}")
+  "{request}END {lines.size} {plays} {cents}"
+}
+
+fn revise(revision: Int, lines: [Str], month: Str = "2026-11") -> Text {
+  send("service", report_request(revision, lines, month))
 }
 
 // Sends the first six lines of a report, which takes just under five minutes.
@@ -45,16 +63,22 @@ fn trickle_report(connection: Str, revision: Int) {
   }
 }
 
-// Leaves two lines pending, which make `first_batch`, and one held.
-fn send_first_report() {
-  expect send("editor", "TRACK A") == "OK 0"
-  expect send("service", "REPORT 2026-11 tide 1\nUS 10 4 A\nDE 5 2 A\nUS 3 1 Song B\nEND 3 18 7")
-    == "OK 3"
-}
-
-const first_batch: Str = "BATCH 1\n1 2026-11 tide DE 5 2 A\n2 2026-11 tide US 10 4 A\nEND 2 15 6"
+// ## Books to start from
 
 const empty_books: Str = "OK reported 0 0 accepted 0 0 pending 0 0 held 0 0"
+
+// Adds the tracks A and B, and sends revision 1 of tide's report.
+fn send_first_report(lines: [Str] = first_lines, month: Str = "2026-11") {
+  expect send("editor", "TRACK A\nTRACK B") == "OK 0\nOK 0"
+  expect revise(1, lines, month) == "OK {lines.size}"
+}
+
+// Two of these are pending, and make `first_batch`. The third is held.
+const first_lines: List<Str> = ["US 10 4 A", "DE 5 2 A", "US 3 1 Song B"]
+const first_batch: Str = "BATCH 1\n1 2026-11 tide DE 5 2 A\n2 2026-11 tide US 10 4 A\nEND 2 15 6"
+
+// November's lines, for the tests that send them as December's by mistake.
+const mistaken_lines: List<Str> = ["US 1000 400 A", "US 250 100 B", "DE 50 20 Song"]
 
 const limited_batch: Str = """
   BATCH 1
@@ -66,8 +90,8 @@ const limited_batch: Str = """
 
 // Gives tide a limit of 100, and leaves its first revision in `limited_batch`.
 fn collect_limited_report() {
-  expect send("owner", "TRACK A\nTRACK B\nLIMIT tide 100") == "OK 0\nOK 0\nOK"
-  expect revise(1, ["US 1000 400 A", "DE 500 200 A", "US 250 100 B"]) == "OK 3"
+  expect send("owner", "LIMIT tide 100") == "OK"
+  send_first_report(["US 1000 400 A", "DE 500 200 A", "US 250 100 B"])
   expect send("accountant", "COLLECT") == limited_batch
 }
 
@@ -80,31 +104,6 @@ fn stop_limited_report() {
   accept_limited_report()
   expect revise(2, ["US 1000 400 A"]) == "OK 2 STOPPED"
 }
-
-const mistaken_lines: List<Str> = ["US 1000 400 A", "US 250 100 B", "DE 50 20 Song"]
-
-fn send_mistaken_report() {
-  expect send("editor", "TRACK A\nTRACK B") == "OK 0\nOK 0"
-  expect revise(1, mistaken_lines, month: "2026-12") == "OK 3"
-}
-
-fn send_january_report() {
-  expect send("editor", "TRACK A\nTRACK B") == "OK 0\nOK 0"
-  expect revise_january(1, ["US 1000 400 A"]) == "OK 1"
-}
-
-fn revise_january(revision: Int, lines: [Str]) -> Text { revise(revision, lines, month: "2027-01") }
-
-const january_report: Str = "REPORT 2027-01 tide 1\nUS 1000 400 A\nEND 1 1000 400"
-
-fn add_tracks_and_report(lines: [Str]) {
-  expect send("editor", "TRACK A\nTRACK B") == "OK 0\nOK 0"
-  expect revise(1, lines) == "OK {lines.size}"
-}
-
-// In the "whatever fails" tests, `simulate` runs a request many times, with a crash, a power loss,
-// a full disk or a failed sync at each write in turn. Then the client does what a real one would,
-// and sends its request again.
 
 // ## Connections
 
@@ -190,19 +189,19 @@ test "a line that's matched while a batch is out enters the next one" {
   with_server(() => {
     send_first_report()
     expect send("accountant", "COLLECT") == first_batch
-    expect send("editor", "MATCH tide B Song B") == "ERR no_such_track"
-    expect send("editor", "TRACK B\nMATCH tide B Song B") == "OK 0\nOK 1"
+    expect send("editor", "MATCH tide C Song B") == "ERR no_such_track"
+    expect send("editor", "TRACK C\nMATCH tide C Song B") == "OK 0\nOK 1"
 
     expect send("accountant", "COLLECT") == first_batch
     expect send("accountant", "ACK 1\nEND 2 15 6") == "OK 2 15 6"
-    expect send("accountant", "COLLECT") == "BATCH 2\n1 2026-11 tide US 3 1 B\nEND 1 3 1"
+    expect send("accountant", "COLLECT") == "BATCH 2\n1 2026-11 tide US 3 1 C\nEND 1 3 1"
   })
 }
 
 test "a match wins over an id, and the accountants can accept just half of it" {
   with_server(() => {
     expect send("owner", "LIMIT tide 0") == "OK"
-    add_tracks_and_report(["US 10 4 A"])
+    send_first_report(["US 10 4 A"])
     expect send("accountant", "COLLECT") == "BATCH 1\n1 2026-11 tide US 10 4 A\nEND 1 10 4"
     expect send("accountant", "ACK 1\nEND 1 10 4") == "OK 1 10 4"
 
@@ -229,15 +228,14 @@ test "whatever fails, a track, a match or a release is kept whole if it was conf
       ("MATCH tide A Song B", "OK 2", "OK 0", "pending 7 5 held 8 5"),
       ("RELEASE 2026-11 tide DE A", "OK", "ERR not_rejected", "pending 5 2 held 10 8"),
     )
-    reply = simulate(() => send("editor", request))
+    reply = send_through_faults("editor", request)
     expect reply is "" | "ERR not_saved" | "ERR maybe_saved" or reply == first
 
     retry = send("retry", request)
     expect retry == again or (retry == first and reply != first)
     if reply == "ERR not_saved" { expect retry == first }
 
-    power_loss()
-    start([])
+    restart_after_power_loss()
     expect send("auditor", "TOTALS") == "OK reported 25 14 accepted 10 4 {freed}"
   })
 }
@@ -308,7 +306,7 @@ test "whatever fails, a revision is taken whole or not at all, and only once" {
   with_server(() => {
     send_first_report()
     revision = "REPORT 2026-11 tide 2\nUS 9 9 A\nEND 1 9 9"
-    reply = simulate(() => send("service", revision))
+    reply = send_through_faults("service", revision)
 
     retry = send("retry", revision)
     expect retry == "OK 0" or (retry == "OK 3" and (reply == "" or reply.starts_with("ERR")))
@@ -322,7 +320,7 @@ test "whatever fails, a revision is taken whole or not at all, and only once" {
 test "a batch orders its tracks by the bytes of their ids" {
   with_server(() => {
     expect send("editor", "TRACK a\nTRACK 9\nTRACK 10") == "OK 0\nOK 0\nOK 0"
-    add_tracks_and_report(["US 1 1 a", "US 1 1 B", "US 1 1 9", "US 1 1 10"])
+    send_first_report(["US 1 1 a", "US 1 1 B", "US 1 1 9", "US 1 1 10"])
     expect send("accountant", "COLLECT").lines() == [
       "BATCH 1",
       "1 2026-11 tide US 1 1 10",
@@ -341,8 +339,7 @@ test "a sealed batch reads the same after a correction and a power failure" {
     expect send("accountant", "COLLECT") == first_batch
     expect send("service", "REPORT 2026-11 tide 2\nEND 0 0 0") == "OK 3"
 
-    power_loss()
-    start([])
+    restart_after_power_loss()
     expect send("later", "COLLECT") == first_batch
     expect send("later", "BATCH 1") == first_batch
   })
@@ -351,7 +348,7 @@ test "a sealed batch reads the same after a correction and a power failure" {
 test "clients that collect at once get the same batch" {
   with_server(() => {
     send_first_report()
-    collected = simulate(only: [], () => tasks.map_index(3, i => send("client-{i}", "COLLECT")))
+    collected = send_at_once(["COLLECT", "COLLECT", "COLLECT"])
     expect collected.all(reply => reply == first_batch)
   })
 }
@@ -369,7 +366,7 @@ test "a second client isn't given a batch that's still on its way to the disk" {
 test "whatever fails, a batch that a client has seen is never sealed differently" {
   with_server(() => {
     send_first_report()
-    reply = simulate(() => send("accountant", "COLLECT"))
+    reply = send_through_faults("accountant", "COLLECT")
 
     expect send("retry", "REPORT 2026-11 tide 2\nUS 9 9 A\nEND 1 9 9") == "OK 3"
     retry = send("retry", "COLLECT")
@@ -417,7 +414,7 @@ test "an acknowledgment can be repeated, but not changed" {
 
 test "a repeated acknowledgment may list its rejections in another order, even after a crash" {
   with_server(() => {
-    add_tracks_and_report(["US 10 4 A", "US 7 3 B"])
+    send_first_report(["US 10 4 A", "US 7 3 B"])
     expect send("accountant", "COLLECT")
       == "BATCH 1\n1 2026-11 tide US 10 4 A\n2 2026-11 tide US 7 3 B\nEND 2 17 7"
     expect send("accountant", "ACK 1\nREJECT 1 early\nREJECT 2 late\nEND 2 17 7") == "OK 0 0 0"
@@ -433,10 +430,7 @@ test "of the clients that acknowledge a batch differently at once, only one succ
   with_server(() => {
     send_first_report()
     expect send("accountant", "COLLECT") == first_batch
-    answers = simulate(only: [], () => {
-      tasks.map_index(2, i => send("client-{i}", "ACK 1\nREJECT {i + 1} why\nEND 2 15 6"))
-    })
-
+    answers = send_at_once(["ACK 1\nREJECT 1 why\nEND 2 15 6", "ACK 1\nREJECT 2 why\nEND 2 15 6"])
     expect answers == ["OK 1 10 4", "ERR acknowledged"]
       or answers == ["ERR acknowledged", "OK 1 5 2"]
   })
@@ -447,13 +441,12 @@ test "whatever fails, a confirmed acknowledgment is kept, and no line is accepte
     send_first_report()
     expect send("accountant", "COLLECT") == first_batch
     acknowledgment = "ACK 1\nREJECT 1 why\nEND 2 15 6"
-    reply = simulate(() => send("accountant", acknowledgment))
+    reply = send_through_faults("accountant", acknowledgment)
 
     if reply.starts_with("OK") { expect send("retry", "COLLECT") == "EMPTY" }
     expect send("retry", acknowledgment) == "OK 1 10 4"
 
-    power_loss()
-    start([])
+    restart_after_power_loss()
     expect send("auditor", "TOTALS") == "OK reported 18 7 accepted 10 4 pending 0 0 held 8 3"
   })
 }
@@ -480,7 +473,7 @@ test "a rejected line is listed with its reason until it's released" {
 
 test "a line that's rejected again has the new reason, and the same release frees it again" {
   with_server(() => {
-    add_tracks_and_report(["US 10 4 A"])
+    send_first_report(["US 10 4 A"])
     contents = "1 2026-11 tide US 10 4 A\nEND 1 10 4"
     first_rejection = "ACK 1\nREJECT 1 no contract\nEND 1 10 4"
     expect send("accountant", "COLLECT") == "BATCH 1\n{contents}"
@@ -504,8 +497,7 @@ test "after a restart, held lines keep their causes, and can still be freed" {
     expect send("accountant", "COLLECT") == first_batch
     expect send("accountant", "ACK 1\nREJECT 1 no contract\nEND 2 15 6") == "OK 1 10 4"
 
-    power_loss()
-    start([])
+    restart_after_power_loss()
     expect send("later", "HELD").lines() == [
       "REJECTED 2026-11 tide DE 5 2 A no contract",
       "UNMATCHED 2026-11 tide US 3 1 Song B",
@@ -641,8 +633,7 @@ test "a stop leaves other months alone, and outlasts its limit and a crash" {
       == "BATCH 2\n1 2026-12 tide US 9000 3600 A\nEND 1 9000 3600"
     expect send("owner", "LIMIT tide none") == "OK"
 
-    power_loss()
-    start([])
+    restart_after_power_loss()
     expect send("later", "LIMIT tide") == "OK none"
     expect send("later", "REPORTS") == "2026-11 tide 2 300 STOPPED\n2026-12 tide 1 0 CLEAR\nEND 2"
     expect send("later", "REPORTS 2026-11 tide") == "2026-12 tide 1 0 CLEAR\nEND 1"
@@ -656,8 +647,7 @@ test "a movement that's under the limit still counts after a power failure" {
     accept_limited_report()
     expect revise(2, ["US 1000 400 A", "DE 500 200 A"]) == "OK 1"
 
-    power_loss()
-    start([])
+    restart_after_power_loss()
     expect send("later", "REPORT 2026-11 tide 3\nUS 1000 401 A\nDE 500 200 A\nEND 2 1500 601")
       == "OK 1 STOPPED"
   })
@@ -667,11 +657,10 @@ test "whatever fails, a confirmed limit is kept" {
   with_server(() => {
     expect send("owner", "LIMIT tide 100") == "OK"
     limit: Str = each("7", "none")
-    reply = simulate(() => send("owner", "LIMIT tide {limit}"))
+    reply = send_through_faults("owner", "LIMIT tide {limit}")
     expect reply is "OK" | "" | "ERR not_saved" | "ERR maybe_saved"
 
-    power_loss()
-    start([])
+    restart_after_power_loss()
     kept = send("later", "LIMIT tide")
     expect (kept == "OK {limit}" and reply != "ERR not_saved")
       or (kept == "OK 100" and reply != "OK")
@@ -682,11 +671,10 @@ test "whatever fails, a revision is never kept without its stop, and its movemen
   with_server(() => {
     accept_limited_report()
     revision = "REPORT 2026-11 tide 2\nUS 1000 400 A\nEND 1 1000 400"
-    reply = simulate(() => send("service", revision))
+    reply = send_through_faults("service", revision)
     expect reply is "OK 2 STOPPED" | "" | "ERR not_saved" | "ERR maybe_saved"
 
-    power_loss()
-    start([])
+    restart_after_power_loss()
     expect send("later", "COLLECT") == "EMPTY"
     retry = send("later", revision)
     expect retry == "OK 0 STOPPED" or (retry == "OK 2 STOPPED" and reply != retry)
@@ -701,43 +689,43 @@ test "whatever fails, a revision is never kept without its stop, and its movemen
 
 test "a preview shows the money of a renamed track, before and after it's matched" {
   with_server(() => {
-    send_january_report()
-    expect send("accountant", "COLLECT") == "BATCH 1\n1 2027-01 tide US 1000 400 A\nEND 1 1000 400"
+    send_first_report(["US 1000 400 A"])
+    expect send("accountant", "COLLECT") == "BATCH 1\n1 2026-11 tide US 1000 400 A\nEND 1 1000 400"
     expect send("accountant", "ACK 1\nEND 1 1000 400") == "OK 1 1000 400"
     expect send("owner", "LIMIT tide 100") == "OK"
-    expect revise_january(2, ["US 1000 90000 A (Live)"]) == "OK 2 STOPPED"
-    expect send("owner", "PREVIEW 2027-01 tide")
+    expect revise(2, ["US 1000 90000 A (Live)"]) == "OK 2 STOPPED"
+    expect send("owner", "PREVIEW 2026-11 tide")
       == "PREVIEW 2\n1 -1000 -400 A\nUNMATCHED 1 1000 90000\nEND 1 -1000 -400"
 
     expect send("editor", "MATCH tide A A (Live)") == "OK 1"
-    expect send("owner", "PREVIEW 2027-01 tide") == "PREVIEW 2\n1 0 89600 A\nEND 1 0 89600"
+    expect send("owner", "PREVIEW 2026-11 tide") == "PREVIEW 2\n1 0 89600 A\nEND 1 0 89600"
   })
 }
 
 test "a preview counts just its own report's unmatched lines, from any revision" {
   with_server(() => {
-    send_january_report()
-    expect revise_january(2, ["US 1000 400 A", "DE 50 20 Song"]) == "OK 1"
-    expect send("service", "REPORT 2027-01 wave 1\nUS 5 2 Song\nEND 1 5 2") == "OK 1"
+    send_first_report(["US 1000 400 A"])
+    expect revise(2, ["US 1000 400 A", "DE 50 20 Song"]) == "OK 1"
+    expect send("service", "REPORT 2026-11 wave 1\nUS 5 2 Song\nEND 1 5 2") == "OK 1"
     expect send("owner", "LIMIT tide 100") == "OK"
-    expect revise_january(3, ["DE 50 20 Song", "US 0 -20 Song"]) == "OK 2 STOPPED"
-    expect send("owner", "PREVIEW 2027-01 tide") == "PREVIEW 3\nUNMATCHED 2 50 0\nEND 0 0 0"
-    expect send("owner", "APPROVE 2027-01 tide 3") == "OK 0"
+    expect revise(3, ["DE 50 20 Song", "US 0 -20 Song"]) == "OK 2 STOPPED"
+    expect send("owner", "PREVIEW 2026-11 tide") == "PREVIEW 3\nUNMATCHED 2 50 0\nEND 0 0 0"
+    expect send("owner", "APPROVE 2026-11 tide 3") == "OK 0"
   })
 }
 
 test "a preview shows unmatched lines that add up to nothing" {
   with_server(() => {
-    send_january_report()
+    send_first_report(["US 1000 400 A"])
     expect send("owner", "LIMIT tide 100") == "OK"
-    expect revise_january(2, ["US 0 900 Song", "US 0 -900 Tune"]) == "OK 3 STOPPED"
-    expect send("owner", "PREVIEW 2027-01 tide") == "PREVIEW 2\nUNMATCHED 2 0 0\nEND 0 0 0"
+    expect revise(2, ["US 0 900 Song", "US 0 -900 Tune"]) == "OK 3 STOPPED"
+    expect send("owner", "PREVIEW 2026-11 tide") == "PREVIEW 2\nUNMATCHED 2 0 0\nEND 0 0 0"
   })
 }
 
 test "a preview leaves out a rejected line until it's released" {
   with_server(() => {
-    add_tracks_and_report(["US 10 4 A"])
+    send_first_report(["US 10 4 A"])
     expect send("accountant", "COLLECT") == "BATCH 1\n1 2026-11 tide US 10 4 A\nEND 1 10 4"
     expect send("accountant", "ACK 1\nREJECT 1 why\nEND 1 10 4") == "OK 0 0 0"
     expect send("owner", "LIMIT tide 5") == "OK"
@@ -813,11 +801,10 @@ test "a report that's cut off is stopped, and once it's mended only the real cha
 test "whatever fails, an approval is kept whole if it was confirmed" {
   with_server(() => {
     stop_limited_report()
-    reply = simulate(() => send("owner", "APPROVE 2026-11 tide 2"))
+    reply = send_through_faults("owner", "APPROVE 2026-11 tide 2")
     expect reply is "OK 2" | "" | "ERR not_saved" | "ERR maybe_saved"
 
-    power_loss()
-    start([])
+    restart_after_power_loss()
     retry = send("later", "APPROVE 2026-11 tide 2")
     expect retry == "ERR not_stopped" or (retry == "OK 2" and reply != retry)
     if reply == "ERR not_saved" { expect retry == "OK 2" }
@@ -831,7 +818,7 @@ test "whatever fails, an approval is kept whole if it was confirmed" {
 
 test "a report for the wrong month is withdrawn, and the right ones are then taken" {
   with_server(() => {
-    send_mistaken_report()
+    send_first_report(mistaken_lines, month: "2026-12")
     expect send("owner", "WITHDRAW 2026-12 tide 1") == "OK 3"
     expect send("owner", "WITHDRAW 2026-12 tide 1") == "ERR no_such_report"
     expect send("owner", "REPORTS\nHELD\nCOLLECT") == "END 0\nEND 0\nEMPTY"
@@ -851,7 +838,7 @@ test "a report for the wrong month is withdrawn, and the right ones are then tak
 
 test "a mistyped revision is withdrawn, and a lower one is then taken" {
   with_server(() => {
-    send_mistaken_report()
+    send_first_report(mistaken_lines, month: "2026-12")
     expect revise(20270107, ["US 1100 440 A"], month: "2026-12") == "OK 3"
     expect revise(2, ["US 1100 440 A"], month: "2026-12") == "ERR stale"
     expect send("owner", "WITHDRAW 2026-12 tide 1") == "ERR wrong_revision"
@@ -863,7 +850,7 @@ test "a mistyped revision is withdrawn, and a lower one is then taken" {
 
 test "a withdrawal leaves the match and the limit, and the movement starts again" {
   with_server(() => {
-    send_mistaken_report()
+    send_first_report(mistaken_lines, month: "2026-12")
     expect send("editor", "MATCH tide A Song\nLIMIT tide 100") == "OK 1\nOK"
     expect revise(2, ["US 1000 400 A", "US 250 160 B", "DE 50 20 Song"], month: "2026-12") == "OK 1"
     expect send("owner", "REPORTS") == "2026-12 tide 2 60 CLEAR\nEND 1"
@@ -878,13 +865,12 @@ test "a withdrawal leaves the match and the limit, and the movement starts again
 
 test "a withdrawal leaves other reports alone, and outlasts a crash" {
   with_server(() => {
-    send_mistaken_report()
+    send_first_report(mistaken_lines, month: "2026-12")
     expect send("service", "REPORT 2026-12 wave 1\nUS 5 2 A\nEND 1 5 2") == "OK 1"
     expect revise(1, ["DE 10 4 Song"]) == "OK 1"
     expect send("owner", "WITHDRAW 2026-12 tide 1") == "OK 3"
 
-    power_loss()
-    start([])
+    restart_after_power_loss()
     expect send("later", "REPORTS") == "2026-11 tide 1 0 CLEAR\n2026-12 wave 1 0 CLEAR\nEND 2"
     expect send("later", "TOTALS") == "OK reported 15 6 accepted 0 0 pending 5 2 held 10 4"
     expect send("later", "MATCH tide B Song") == "OK 1"
@@ -893,7 +879,7 @@ test "a withdrawal leaves other reports alone, and outlasts a crash" {
 
 test "a report with no lines left can be withdrawn, and one that was never sent can't" {
   with_server(() => {
-    send_mistaken_report()
+    send_first_report(mistaken_lines, month: "2026-12")
     expect revise(2, [], month: "2026-12") == "OK 3"
     expect send("owner", "WITHDRAW 2026-12 tide 2\nREPORTS") == "OK 0\nEND 0"
     expect send("owner", "WITHDRAW 2026-10 tide 1") == "ERR no_such_report"
@@ -932,33 +918,32 @@ test "withdrawing and resending neither books a report twice nor gets round its 
 
 test "a report for the wrong month doesn't come back once it's withdrawn, even after a crash" {
   with_server(() => {
-    send_january_report()
-    expect send("owner", "WITHDRAW 2027-01 tide 1") == "OK 1"
-    expect revise(1, ["US 1000 400 A"], month: "2027-02") == "OK 1"
+    send_first_report(["US 1000 400 A"])
+    expect send("owner", "WITHDRAW 2026-11 tide 1") == "OK 1"
+    expect revise(1, ["US 1000 400 A"], month: "2026-12") == "OK 1"
 
-    power_loss()
-    start([])
-    expect send("later", january_report) == "ERR withdrawn"
-    expect send("later", "REPORT 2027-01 tide 1\nUS 1000 400 A\nEND 1 1000 401")
+    restart_after_power_loss()
+    expect send("later", report_request(1, ["US 1000 400 A"])) == "ERR withdrawn"
+    expect send("later", "REPORT 2026-11 tide 1\nUS 1000 400 A\nEND 1 1000 401")
       == "ERR wrong_totals"
-    expect send("later", "REPORTS") == "2027-02 tide 1 0 CLEAR\nEND 1"
-    expect send("later", "COLLECT") == "BATCH 1\n1 2027-02 tide US 1000 400 A\nEND 1 1000 400"
-    expect send("later", "REPORT 2027-01 wave 1\nUS 1000 400 A\nEND 1 1000 400") == "OK 1"
+    expect send("later", "REPORTS") == "2026-12 tide 1 0 CLEAR\nEND 1"
+    expect send("later", "COLLECT") == "BATCH 1\n1 2026-12 tide US 1000 400 A\nEND 1 1000 400"
+    expect send("later", "REPORT 2026-11 wave 1\nUS 1000 400 A\nEND 1 1000 400") == "OK 1"
   })
 }
 
 test "a withdrawn revision is known by its number and totals, and others are still taken" {
   with_server(() => {
-    send_january_report()
-    expect send("owner", "WITHDRAW 2027-01 tide 1") == "OK 1"
-    expect revise_january(1, ["US 1000 401 A"]) == "OK 1"
-    expect revise_january(1, ["US 1000 400 A"]) == "ERR withdrawn"
+    send_first_report(["US 1000 400 A"])
+    expect send("owner", "WITHDRAW 2026-11 tide 1") == "OK 1"
+    expect revise(1, ["US 1000 401 A"]) == "OK 1"
+    expect revise(1, ["US 1000 400 A"]) == "ERR withdrawn"
 
-    expect send("owner", "WITHDRAW 2027-01 tide 1") == "OK 1"
-    expect revise_january(1, ["US 1000 401 A"]) == "ERR withdrawn"
-    expect revise_january(1, ["DE 600 300 B", "US 400 100 A"]) == "ERR withdrawn"
-    expect revise_january(2, ["US 1000 400 A"]) == "OK 1"
-    expect revise_january(1, ["US 1000 400 A"]) == "ERR withdrawn"
+    expect send("owner", "WITHDRAW 2026-11 tide 1") == "OK 1"
+    expect revise(1, ["US 1000 401 A"]) == "ERR withdrawn"
+    expect revise(1, ["DE 600 300 B", "US 400 100 A"]) == "ERR withdrawn"
+    expect revise(2, ["US 1000 400 A"]) == "OK 1"
+    expect revise(1, ["US 1000 400 A"]) == "ERR withdrawn"
     expect send("auditor", "TOTALS")
       == "OK reported 1000 400 accepted 0 0 pending 1000 400 held 0 0"
   })
@@ -966,13 +951,13 @@ test "a withdrawn revision is known by its number and totals, and others are sti
 
 test "a mistyped revision stays gone, and the one before it can be sent again" {
   with_server(() => {
-    send_january_report()
-    expect revise_january(20270107, ["US 1100 440 A"]) == "OK 1"
-    expect send("owner", "WITHDRAW 2027-01 tide 20270107") == "OK 1"
-    expect revise_january(1, ["US 1000 400 A"]) == "OK 1"
-    expect revise_january(2, ["US 900 360 A"]) == "OK 1"
-    expect revise_january(20270107, ["US 1100 440 A"]) == "ERR withdrawn"
-    expect send("owner", "REPORTS") == "2027-01 tide 2 0 CLEAR\nEND 1"
+    send_first_report(["US 1000 400 A"])
+    expect revise(20270107, ["US 1100 440 A"]) == "OK 1"
+    expect send("owner", "WITHDRAW 2026-11 tide 20270107") == "OK 1"
+    expect revise(1, ["US 1000 400 A"]) == "OK 1"
+    expect revise(2, ["US 900 360 A"]) == "OK 1"
+    expect revise(20270107, ["US 1100 440 A"]) == "ERR withdrawn"
+    expect send("owner", "REPORTS") == "2026-11 tide 2 0 CLEAR\nEND 1"
   })
 }
 
@@ -992,16 +977,15 @@ test "a late copy adds no movement, and the same revision with other totals does
 
 test "whatever fails, a withdrawal is kept whole if it was confirmed" {
   with_server(() => {
-    send_mistaken_report()
-    reply = simulate(() => send("owner", "WITHDRAW 2026-12 tide 1"))
+    send_first_report(mistaken_lines, month: "2026-12")
+    reply = send_through_faults("owner", "WITHDRAW 2026-12 tide 1")
     expect reply is "OK 3" | "" | "ERR not_saved" | "ERR maybe_saved"
 
-    power_loss()
-    start([])
+    restart_after_power_loss()
     retry = send("later", "WITHDRAW 2026-12 tide 1")
     expect retry == "ERR no_such_report" or (retry == "OK 3" and reply != retry)
     if reply == "ERR not_saved" { expect retry == "OK 3" }
-    expect revise(1, mistaken_lines, month: "2026-12", connection: "later") == "ERR withdrawn"
+    expect send("later", report_request(1, mistaken_lines, month: "2026-12")) == "ERR withdrawn"
     expect send("later", "REPORTS\nTOTALS") == "END 0\n{empty_books}"
   })
 }
@@ -1012,17 +996,13 @@ test "revisions, a match and an acknowledgment that arrive at once leave the lat
   with_server(() => {
     send_first_report()
     expect send("accountant", "COLLECT") == first_batch
-    requests: List<Str> = [
+    _ = send_at_once([
       "REPORT 2026-11 tide 2\nUS 50 50 A\nEND 1 50 50",
       "REPORT 2026-11 tide 3\nUS 10 4 A\nUS 4 2 Song B\nEND 2 14 6",
       "REPORT 2026-11 tide 3\nUS 10 4 A\nUS 4 2 Song B\nEND 2 14 6",
       "MATCH tide A Song B",
       "ACK 1\nREJECT 1 why\nEND 2 15 6",
-    ]
-    _ = simulate(
-      only: [],
-      () => tasks.map_index(requests.size, i => send("client-{i}", requests[i])),
-    )
+    ])
 
     expect send("accountant", "COLLECT") == "BATCH 2\n1 2026-11 tide US 4 2 A\nEND 1 4 2"
     expect send("auditor", "TOTALS") == "OK reported 14 6 accepted 10 4 pending 4 2 held 0 0"
@@ -1032,14 +1012,12 @@ test "revisions, a match and an acknowledgment that arrive at once leave the lat
 test "an approval that races with a revision and a collection never lets that revision through" {
   with_server(() => {
     stop_limited_report()
-    requests: List<Str> = [
+    answers = send_at_once([
       "APPROVE 2026-11 tide 2",
       "APPROVE 2026-11 tide 2",
       "REPORT 2026-11 tide 3\nEND 0 0 0",
       "COLLECT",
-    ]
-    answers =
-      simulate(only: [], () => tasks.map_index(requests.size, i => send("client-{i}", requests[i])))
+    ])
 
     approvals = answers[..2].count(answer => answer == "OK 2")
     refusals = answers[..2].count(answer => answer is "ERR not_stopped" | "ERR wrong_revision")
@@ -1058,14 +1036,12 @@ test "an approval that races with a revision and a collection never lets that re
 test "of two withdrawals, a revision and a collection at once, no batch has a withdrawn line" {
   with_server(() => {
     send_first_report()
-    requests: List<Str> = [
+    answers = send_at_once([
       "WITHDRAW 2026-11 tide 1",
       "WITHDRAW 2026-11 tide 1",
       "REPORT 2026-11 tide 2\nUS 9 9 A\nEND 1 9 9",
       "COLLECT",
-    ]
-    answers =
-      simulate(only: [], () => tasks.map_index(requests.size, i => send("client-{i}", requests[i])))
+    ])
 
     withdrawn = answers[..2].count(answer => answer == "OK 3")
     refused = answers[..2].count(
@@ -1082,10 +1058,9 @@ test "of two withdrawals, a revision and a collection at once, no batch has a wi
 
 test "a report stays withdrawn, whether its copies arrive just before the withdrawal or after" {
   with_server(() => {
-    send_january_report()
-    requests: List<Str> = [january_report, "WITHDRAW 2027-01 tide 1", january_report]
-    answers =
-      simulate(only: [], () => tasks.map_index(requests.size, i => send("client-{i}", requests[i])))
+    send_first_report(["US 1000 400 A"])
+    resent = report_request(1, ["US 1000 400 A"])
+    answers = send_at_once([resent[..], "WITHDRAW 2026-11 tide 1", resent[..]])
 
     expect answers[1] == "OK 1"
     expect [0, 2].all(i => answers[i] is "OK 0" | "ERR withdrawn")
