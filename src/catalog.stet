@@ -1,6 +1,6 @@
 // Decides which tracks are recognized, and lets their held lines into later batches.
 import ./balance
-import ./intake
+import ./figures { set_figure }
 import ./invariants {
   catalog_decides, is_balanced, is_filed, is_known, is_sound, is_unmatched, leaves_sent_alone,
   leaves_stops_alone, position_for, stops_decide,
@@ -112,7 +112,7 @@ pub fn match_name(edit state: State, service: Service, name: TrackName, track: T
       every other: Item { is_filed(state, other) or items[done..].has(other) }
     }
 
-    intake.set_figure(edit state, item, state.reported(item))
+    set_figure(edit state, item, state.reported(item))
   }
 
   items.size

@@ -1,6 +1,7 @@
 import ./helpers {
   acknowledge_open, amount, collect_lines, item, report_of, send_report, state_with_tracks,
 }
+import ./intake
 import ./names { ReportId }
 import ./reports { Header }
 

@@ -1,15 +1,15 @@
 // Compares each report with the revision before it, and queues the differences.
-import ./amounts { Amount, ControlTotals, nothing }
+import ./amounts { ControlTotals, nothing }
 import ./balance
+import ./figures { gain, set_figure }
 import ./invariants {
-  catalog_decides, figures_are_filed, is_balanced, is_filed, is_sound, is_stopped, position_for,
+  catalog_decides, figures_are_filed, is_balanced, is_sound, is_stopped, position_for,
   leaves_sent_alone, stops_decide,
 }
 import ./names { Item }
-import ./positions { Position }
 import ./refusals { Refusal }
 import ./reports { Fingerprint, Report }
-import ./state { Figure, State, stays_balanced }
+import ./state { State, stays_balanced }
 import ./stops
 
 // Makes this the latest report for its month and service, and returns how many figures changed.
@@ -178,56 +178,4 @@ fn replace_figures(edit state: State, report: Report, changed: [Item]) {
 
     set_figure(edit state, item, report.figure(item))
   }
-}
-
-spec fn gain(before: State, after: State, key: Item) -> Int {
-  after.booked(key).cents - before.booked(key).cents
-}
-
-// Takes an item's old figure out of its position, and puts the new one in the position of the track
-// that its name stands for now.
-pub fn set_figure(edit state: State, item: Item, amount: Amount) {
-  claim every other: Item {
-    state.reported(other) == if other == item { amount } else { (old state).reported(other) }
-  }
-
-  claim state.figures.differs_only_at(old state.figures, item) and is_filed(state, item)
-  claim if is_filed(old state, item) {
-    every key: Item {
-      gain(old state, state, key)
-        == if key == position_for(old state, item) {
-          amount.cents - (old state).reported(item).cents
-        } else {
-          0
-        }
-    }
-  }
-
-  claim if amount == nothing { state.figures.row(item) is none }
-  claim if is_filed(old state, item) {
-    state.positions.differs_only_at(old state.positions, position_for(old state, item))
-  }
-
-  claim if catalog_decides(old state) { catalog_decides(state) }
-  claim if stops_decide(old state) { stops_decide(state) }
-  claim if is_balanced(old state) { is_balanced(state) }
-  claim leaves_sent_alone(old state, state) and stays_balanced(old state, state)
-
-  if state.figures.get(item) is some(earlier) {
-    state.figures.remove(item)
-    adjust(edit state, earlier.position, earlier.amount.negated())
-  }
-
-  if amount == nothing { return }
-  position = state.position_key(item)
-  state.figures.insert(item, Figure { amount, position })
-  adjust(edit state, position, amount)
-}
-
-fn adjust(edit state: State, key: Item, change: Amount) {
-  (report, track, _) = key
-  var position =
-    state.positions.get(key) else Position(state.is_in_catalog(track), state.is_stopped(report))
-  position.adjust(change)
-  state.save_position(key, position)
 }

@@ -1,6 +1,7 @@
 // Adds up the books, so that anyone can see that they balance.
 import ./amounts { Amount, nothing }
 import ./balance
+import ./figures { add_up_figures }
 import ./invariants { is_sound }
 import ./names { Item, ReportId }
 import ./positions { Position }
@@ -69,27 +70,6 @@ pub fn add_up(state: State, only: ReportId?) -> Totals {
 
   prove every row in left.entry_list() { not sums.is_in(only, row.key) }
   totals
-}
-
-pub fn add_up_figures(state: State, only: ReportId?) -> Sum {
-  spec figures = state.figures.contents()
-  claim result.exact() == total(figures, only, figure => exact(figure.amount))
-
-  var sum = Sum {}, walk = state.figures.all()
-  if only is some(id) { walk = walk.under(id) }
-
-  spec var left = figures
-  for row in take walk {
-    invariant is_walk_of(_rest.rows_left(), left, only)
-    invariant sum.exact().plus(total(left, only, figure => exact(figure.amount)))
-      == total(figures, only, figure => exact(figure.amount))
-
-    sum.add(row.value().amount)
-    spec left = left.without(row.key())
-  }
-
-  prove every row in left.entry_list() { not sums.is_in(only, row.key) }
-  sum
 }
 
 pub spec fn Sum.exact(self) -> Total { Total { plays: @plays, cents: @cents } }

@@ -1,7 +1,7 @@
 // Takes back a report that was sent by mistake.
 import ./amounts { Amount, nothing }
 import ./balance
-import ./intake
+import ./figures { add_up_figures, set_figure }
 import ./invariants {
   accepted_for, catalog_decides, figures_are_filed, is_balanced, is_sound, is_stopped,
   leaves_sent_alone, position_for, sealed_for, stops_decide,
@@ -10,7 +10,6 @@ import ./names { Item, ReportId }
 import ./refusals { Refusal }
 import ./reports { Fingerprint, Header }
 import ./state { State, Withdrawal, stays_balanced }
-import ./totals
 
 // Removes a report with all of its revisions, and returns how many pending and held lines it had.
 // Only the fingerprint of the latest revision is kept.
@@ -69,7 +68,7 @@ pub fn withdraw(edit state: State, header: Header) -> Size fails Refusal {
   if latest.is_stopped { fail Refusal.stopped }
 
   // A report's limits keep its totals within an Int.
-  sum = totals.add_up_figures(state, header.id)
+  sum = add_up_figures(state, header.id)
   total = Amount { plays: Int(sum.plays), cents: Int(sum.cents) }
   state.withdrawals.put(header.fingerprint(total), Withdrawal {})
 
@@ -133,7 +132,7 @@ fn remove_figures(edit state: State, id: ReportId) {
     invariant if is_sound(old state) { leaves_others_alone(old state, state, id) }
 
     prove item.0 == id and position_for(state, item).0 == id
-    intake.set_figure(edit state, item, nothing)
+    set_figure(edit state, item, nothing)
   }
 }
 
