@@ -1,4 +1,4 @@
-// Hands batches to the accounting client, and records its answers.
+// COLLECT and ACK: hand batches to the accounting client, and record its answers.
 import ./amounts { ControlTotals, nothing }
 import ./batches { Acknowledgment, Batch, BatchId, Line }
 import ./invariants {

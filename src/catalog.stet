@@ -1,4 +1,4 @@
-// Decides which tracks are recognized, and lets their held lines into later batches.
+// TRACK and MATCH: decide which tracks are recognized, and let their held lines into later batches.
 import ./balance
 import ./figures { set_figure }
 import ./invariants {

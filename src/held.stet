@@ -1,5 +1,5 @@
-// The lines that wait aside, because their report is stopped, their track is unrecognized or the
-// accountants rejected them.
+// HELD and RELEASE: list the lines that wait aside, and free a rejected one. A line waits because
+// its report is stopped, its track is unrecognized or the accountants rejected it.
 import ./amounts { Amount }
 import ./invariants { is_sound, leaves_sent_alone, leaves_stops_alone, status_of }
 import ./names { Item, Reason }

@@ -5,11 +5,12 @@ import ./amounts { Amount }
 import ./batches { Acknowledgment, LineNumber }
 import ./catalog
 import ./intake
+import ./limits
 import ./names { Item, Reason, ReportId, Territory, TrackId, TrackName }
 import ./positions { Position }
 import ./protocol
 import ./reports { Header, Report, Revision }
-import ./state { State }
+import ./state { Limit, State }
 
 pub fn amount(plays: Int, cents: Int) -> Amount { Amount { plays, cents } }
 
@@ -21,6 +22,12 @@ pub fn item(track: TrackName, territory: Territory = "US") -> Item { (november, 
 pub fn state_with_tracks(ids: [TrackId]) -> State {
   var state = State {}
   for id in ids { _ = catalog.add_track(edit state, id) }
+  state
+}
+
+pub fn state_with_limit(limit: Limit) -> State {
+  var state = state_with_tracks(["A", "B"])
+  limits.set_limit(edit state, "tide", limit)
   state
 }
 

@@ -1,4 +1,4 @@
-// Compares each report with the revision before it, and queues the differences.
+// REPORT: compares each report with the revision before it, and queues the differences.
 import ./amounts { ControlTotals, nothing }
 import ./balance
 import ./figures { gain, set_figure }
@@ -6,11 +6,12 @@ import ./invariants {
   catalog_decides, figures_are_filed, is_balanced, is_sound, is_stopped, position_for,
   leaves_sent_alone, stops_decide,
 }
+import ./movements
 import ./names { Item }
 import ./refusals { Refusal }
 import ./reports { Fingerprint, Report }
+import ./standings
 import ./state { State, stays_balanced }
-import ./stops
 
 // Makes this the latest report for its month and service, and returns how many figures changed.
 pub fn submit(edit state: State, report: Report, totals: ControlTotals) -> Size fails Refusal {
@@ -43,10 +44,10 @@ pub fn submit(edit state: State, report: Report, totals: ControlTotals) -> Size 
 
   // The movement goes by the cents that each track and territory really gained or lost.
   claim if succeeds and is_sound(old state) {
-    if stops.shifts_of(old state, report, changed_items(old state, report)) returns shifts {
+    if movements.shifts_of(old state, report, changed_items(old state, report)) returns shifts {
       (every key: Item { gain(old state, state, key) == (shifts.get(key) else 0) })
         and state.reports.row(id) is some(now)
-        and stops.obeys_limit(old state, id, shifts, now)
+        and movements.obeys_limit(old state, id, shifts, now)
     }
   }
 
@@ -100,11 +101,11 @@ pub fn submit(edit state: State, report: Report, totals: ControlTotals) -> Size 
 
   prove if changed.first() is some(first) { changed.has(first) and not is_identical }
   prove if is_identical { changed.is_empty() }
-  revised = stops.after_revision(state, report, changed)
+  revised = movements.after_revision(state, report, changed)
   replace_figures(edit state, report, changed)
 
   // This comes last, since the store is slow to go over rows that a stop has just rewritten.
-  stops.save_latest(edit state, header.id, revised)
+  standings.save_latest(edit state, header.id, revised)
   changed.size
 }
 
@@ -136,7 +137,7 @@ fn replace_figures(edit state: State, report: Report, changed: [Item]) {
   claim if changed.is_empty() { identical(state, old state) }
   claim if figures_are_filed(old state) {
     every key: Item {
-      gain(old state, state, key) == stops.shift_at(old state, report, changed, key)
+      gain(old state, state, key) == movements.shift_at(old state, report, changed, key)
     }
   }
 
@@ -158,7 +159,7 @@ fn replace_figures(edit state: State, report: Report, changed: [Item]) {
     invariant if figures_are_filed(old state) { figures_are_filed(state) }
     invariant if figures_are_filed(old state) {
       every key: Item {
-        gain(old state, state, key) == stops.shift_at(old state, report, changed[..done], key)
+        gain(old state, state, key) == movements.shift_at(old state, report, changed[..done], key)
       }
     }
 
@@ -167,8 +168,8 @@ fn replace_figures(edit state: State, report: Report, changed: [Item]) {
 
     // This spares the prover a long search for the last invariant.
     prove every key: Item {
-      stops.shift_at(old state, report, changed[..done + 1], key)
-        == stops.shift_at(old state, report, changed[..done], key)
+      movements.shift_at(old state, report, changed[..done + 1], key)
+        == movements.shift_at(old state, report, changed[..done], key)
           + if key == position_for(state, item) {
             report.figure(item).cents - state.reported(item).cents
           } else {

@@ -3,17 +3,19 @@
 import sim
 import ./accounting
 import ./amounts { Amount, ControlTotals, nothing }
+import ./approvals
 import ./batches { Acknowledgment }
 import ./catalog
 import ./held { HeldLine }
 import ./helpers { is_allowed }
 import ./intake
+import ./limits
 import ./names { Item, Reason, ReportId, Service, Territory, TrackId, TrackName }
 import ./preview { Preview, Tally, TrackTally }
 import ./replies
+import ./report_list
 import ./reports { Header, Line, Report }
 import ./state { Latest, Limit, State }
-import ./stops
 import ./totals { Sum, Totals }
 import ./withdrawals
 
@@ -28,7 +30,7 @@ const track_ids: List<TrackId> = ["A", "B"]
 const track_names: List<TrackName> = ["A", "B", "Song"]
 const territories: List<Territory> = ["DE", "US"]
 const reasons: List<Reason> = ["disputed", "no contract"]
-const limits: List<Limit?> = [none, 0, 1, 3]
+const limit_choices: List<Limit?> = [none, 0, 1, 3]
 const batch_size = 3
 const page_size = 2
 
@@ -192,12 +194,12 @@ fn approve(edit state: State, edit model: Model, id: ReportId, offset: Int = 0) 
   latest = model.latest.get(id)?.0 else 0
   header = Header { id, revision: max(1, latest + offset) }
   if not model.stopped.has(id) {
-    expect stops.approve(edit state, header) fails :not_stopped
+    expect approvals.approve(edit state, header) fails :not_stopped
   } else if header.revision != latest {
-    expect stops.approve(edit state, header) fails :wrong_revision
+    expect approvals.approve(edit state, header) fails :wrong_revision
   } else {
     freed = model.unsent().count(entry => entry.0.0 == id and model.cause(entry) == :stopped)
-    expect stops.approve(edit state, header) == freed
+    expect approvals.approve(edit state, header) == freed
     _ = model.stopped.swap_remove(id)
     model.movements[id] = 0
   }
@@ -227,8 +229,8 @@ fn withdraw(edit state: State, edit model: Model) {
 }
 
 fn set_limit(edit state: State, edit model: Model) {
-  (service, limit) = (sim.one_of(report_ids).service, sim.one_of(limits))
-  stops.set_limit(edit state, service, limit)
+  (service, limit) = (sim.one_of(report_ids).service, sim.one_of(limit_choices))
+  limits.set_limit(edit state, service, limit)
   _ = model.limits.swap_remove(service)
   if limit is some(cents) { model.limits[service] = cents }
 }
@@ -355,7 +357,7 @@ fn expect_nothing_hidden(state: State, id: ReportId) {
   }
 
   var later = copy state
-  _ = stops.approve(edit later, Header { id, revision: shown.revision })
+  _ = approvals.approve(edit later, Header { id, revision: shown.revision })
   for name in track_names { _ = catalog.add_track(edit later, "{name}") }
   expect totals.add_up(later, id).pending == expected
 }
@@ -386,9 +388,9 @@ fn expect_agreement(state: State, model: Model) {
     )
   })
 
-  first_page = stops.page(state, none, page_size)
+  first_page = report_list.page(state, none, page_size)
   expect first_page == listed.first_items(page_size)
-  expect first_page + stops.page(state, first_page.last()?.0, page_size) == listed
+  expect first_page + report_list.page(state, first_page.last()?.0, page_size) == listed
   for id in report_ids { expect_preview(state, model, id) }
 
   reported = model.reported()

@@ -1,14 +1,14 @@
-// Shows, by track, what approving a stopped report would make pending, and sums the unmatched lines
-// that would then need only a match.
+// PREVIEW: shows, by track, what approving a stopped report would make pending, and sums the
+// unmatched lines that would then need only a match.
 import ./amounts { Amount, nothing }
 import ./invariants { is_stopped, stops_decide }
-import ./positions { Position }
-import ./sums { Total, exact, is_walk_of }
 import ./names { Item, ReportId, TrackName }
+import ./positions { Position }
 import ./refusals { Refusal }
 import ./reports { Revision }
+import ./standings
 import ./state { State }
-import ./stops
+import ./sums { Total, exact, is_walk_of }
 import ./totals { Sum }
 
 const max_tracks = 1_000
@@ -53,7 +53,7 @@ pub fn of_report(state: State, id: ReportId, size: Size = max_tracks) -> Preview
     parts_add_up(positions, id)
   }
 
-  revision = stops.stopped_revision(state, id)
+  revision = standings.stopped_revision(state, id)
 
   var tracks = List<TrackTally>(), unmatched = Tally {}, total = Tally {}
   spec var left = positions

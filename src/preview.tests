@@ -1,9 +1,10 @@
 import ./helpers { november, send_report, state_with_tracks }
+import ./limits
 
 // Every line of the report is stopped, apart from those of tracks that aren't in the catalog.
 fn stopped_with(lines: [Str]) -> State {
   var state = state_with_tracks(["A", "B", "C", "D", "E", "F"])
-  stops.set_limit(edit state, "tide", 0)
+  limits.set_limit(edit state, "tide", 0)
   _ = send_report(edit state, 1, [])
   _ = send_report(edit state, 2, lines)
   state

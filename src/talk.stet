@@ -10,19 +10,21 @@ import server/rules
 import server/slots
 import ./accounting
 import ./amounts { ControlTotals }
+import ./approvals
 import ./batches { Acknowledgment, BatchId, LineNumber }
 import ./catalog
 import ./held
 import ./intake
 import ./invariants
+import ./limits
 import ./names { Reason }
 import ./preview
 import ./protocol
 import ./refusals { Refusal }
 import ./replies
+import ./report_list
 import ./reports { Report }
 import ./state { State, database }
-import ./stops
 import ./totals as books
 import ./withdrawals
 
@@ -115,10 +117,10 @@ fn respond(edit connection: Connection) -> Text {
       "OK {cents}"
     }
     :set_limit(service, limit) => {
-      save(state => stops.set_limit(edit state, service, limit))
+      save(state => limits.set_limit(edit state, service, limit))
       "OK"
     }
-    :reports(after) => replies.reports(stops.page(database.state(), after))
+    :reports(after) => replies.reports(report_list.page(database.state(), after))
     :preview(id) => {
       // This reads all of a report's rows, so it takes turns too.
       state = database.state()
@@ -127,7 +129,7 @@ fn respond(edit connection: Connection) -> Text {
       )
     }
     :approve(header) => {
-      freed = save(state => stops.approve(edit state, header))
+      freed = save(state => approvals.approve(edit state, header))
       "OK {freed}"
     }
     :withdraw(header) => {

@@ -1,4 +1,4 @@
-// Adds up the books, so that anyone can see that they balance.
+// TOTALS: adds up the books, so that anyone can see that they balance.
 import ./amounts { Amount, nothing }
 import ./balance
 import ./figures { add_up_figures }

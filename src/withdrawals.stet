@@ -1,4 +1,4 @@
-// Takes back a report that was sent by mistake.
+// WITHDRAW: takes back a report that was sent by mistake.
 import ./amounts { Amount, nothing }
 import ./balance
 import ./figures { add_up_figures, set_figure }

@@ -1,10 +1,11 @@
+import ./approvals
 import ./catalog
 import ./helpers {
   acknowledge_open, amount, collect_lines, is_allowed, item, november, send_report,
   state_with_tracks,
 }
+import ./limits
 import ./reports { Revision }
-import ./stops
 
 fn revision(number: Revision) -> Header { Header { id: november, revision: number } }
 
@@ -64,13 +65,13 @@ test "accepted lines count though they have only plays, or their cents cancel ou
 
 test "a stopped report can be withdrawn only once it's approved" {
   var state = state_with_report()
-  stops.set_limit(edit state, "tide", 0)
+  limits.set_limit(edit state, "tide", 0)
   _ = send_report(edit state, 2, ["US 10 9 A"])
   expect withdraw(edit state, revision(2)) fails :stopped
 
   _ = send_report(edit state, 3, [])
   expect withdraw(edit state, revision(3)) fails :stopped
-  expect stops.approve(edit state, revision(3)) == 0
+  expect approvals.approve(edit state, revision(3)) == 0
   expect withdraw(edit state, revision(3)) == 0
 }
 

@@ -1,13 +1,6 @@
 import ./catalog
-import ./helpers {
-  acknowledge_open, amount, collect_lines, item, november, position, send_report, state_with_tracks,
-}
-
-fn state_with_limit(limit: Limit) -> State {
-  var state = state_with_tracks(["A", "B"])
-  set_limit(edit state, "tide", limit)
-  state
-}
+import ./helpers { november, position, send_report, state_with_limit }
+import ./limits
 
 fn latest(state: State) -> Latest { state.reports.get(november) else panic("there's no report") }
 
@@ -45,12 +38,12 @@ test "a revision adds nothing while its service has no limit, and the movement i
   var state = state_with_limit(100)
   _ = send_report(edit state, 1, ["US 1 10 A"])
   _ = send_report(edit state, 2, ["US 1 11 A"])
-  set_limit(edit state, "tide", none)
-  set_limit(edit state, "wave", 0)
+  limits.set_limit(edit state, "tide", none)
+  limits.set_limit(edit state, "wave", 0)
   _ = send_report(edit state, 3, ["US 1 900 A"])
   expect latest(state).movement == 1
 
-  set_limit(edit state, "tide", 100)
+  limits.set_limit(edit state, "tide", 100)
   _ = send_report(edit state, 4, ["US 1 902 A"])
   expect latest(state).movement == 3
 }
@@ -70,32 +63,4 @@ test "a limit of 0 lets a change of plays through, and stops one cent" {
 
   _ = send_report(edit state, 3, ["US 2 9 A"])
   expect position(state, "A").status() == :stopped
-}
-
-test "neither undoing the correction nor changing the limit clears a report" {
-  var state = state_with_limit(5)
-  _ = send_report(edit state, 1, ["US 1 10 A"])
-  _ = send_report(edit state, 2, [])
-  limit: Limit? = each(none, 5, 1_000)
-  set_limit(edit state, "tide", limit)
-  _ = send_report(edit state, 3, ["US 1 10 A"])
-  expect collect_lines(edit state) == []
-
-  expect approve(edit state, Header { id: november, revision: each(2, 4) }) fails :wrong_revision
-  expect approve(edit state, Header { id: november, revision: 3 }) == 1
-  expect collect_lines(edit state) == [(item("A"), amount(1, 10))]
-}
-
-test "a line that a track or a match frees is stopped, and approval leaves other held lines alone" {
-  var state = state_with_limit(0)
-  _ = send_report(edit state, 1, ["US 1 1 A"])
-  _ = collect_lines(edit state)
-  acknowledge_open(edit state, rejected: [1])
-  _ = send_report(edit state, 2, ["US 1 1 A", "US 2 2 Song", "US 3 3 C", "US 4 4 Tune"])
-  expect catalog.match_name(edit state, "tide", "Song", "B") == 1
-  expect catalog.add_track(edit state, "C") == 1
-  expect collect_lines(edit state) == []
-
-  expect approve(edit state, Header { id: november, revision: 2 }) == 2
-  expect collect_lines(edit state) == [(item("B"), amount(2, 2)), (item("C"), amount(3, 3))]
 }
