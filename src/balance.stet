@@ -6,8 +6,8 @@ import ./invariants {
 import ./names { Item, ReportId }
 import ./positions { Position }
 import ./reports { Report }
+import ./spec_sums { SpecAmount, as_spec, is_in, spec_sum }
 import ./state { Figure, State }
-import ./sums { Total, exact, is_in, total }
 
 // Nothing is held under a name that has a match, since no figure counts toward it.
 pub proof fn matched_name_is_not_held(state: State, item: Item) {
@@ -17,7 +17,7 @@ pub proof fn matched_name_is_not_held(state: State, item: Item) {
   if is_known(state, position_for(state, item).1) and not is_known(state, item.1) {
     figures = state.figures.contents().entry_list()
     prove every row in figures { row.value.position != item }
-    prove figures_for(figures, [item]) == Total { plays: 0, cents: 0 }
+    prove figures_for(figures, [item]) == SpecAmount { plays: 0, cents: 0 }
     key_balances(state, item)
   }
 }
@@ -43,8 +43,8 @@ pub proof fn no_figures_book_nothing(state: State, id: ReportId) {
 // The books also balance for a whole report, and for all of them.
 pub proof fn totals_balance(state: State, only: ReportId?) {
   require is_balanced(state), figures_are_filed(state)
-  claim total(state.figures.contents(), only, figure => exact(figure.amount))
-    == total(state.positions.contents(), only, position => exact(position.reported))
+  claim spec_sum(state.figures.contents(), only, figure => as_spec(figure.amount))
+    == spec_sum(state.positions.contents(), only, position => as_spec(position.reported))
 
   figures = state.figures.contents().entry_list()
   positions = state.positions.contents().entry_list()
@@ -58,21 +58,21 @@ pub proof fn totals_balance(state: State, only: ReportId?) {
   prove every row in figures { keys.has(row.value.position) == is_in(only, row.key) }
   prove every row in positions { keys.has(row.key) == is_in(only, row.key) }
   prove figures_for(figures, keys)
-    == total(state.figures.contents(), only, figure => exact(figure.amount))
+    == spec_sum(state.figures.contents(), only, figure => as_spec(figure.amount))
   prove positions_for(positions, keys)
-    == total(state.positions.contents(), only, position => exact(position.reported))
+    == spec_sum(state.positions.contents(), only, position => as_spec(position.reported))
 }
 
-// The total of the figures that count toward any of these positions.
-spec fn figures_for(rows: [MapEntry<Item, Figure>], keys: [Item]) -> Total {
-  Total {
+// The sum of the figures that count toward any of these positions.
+spec fn figures_for(rows: [MapEntry<Item, Figure>], keys: [Item]) -> SpecAmount {
+  SpecAmount {
     plays: rows.sum(row => if keys.has(row.value.position) { row.value.amount.plays } else { 0 }),
     cents: rows.sum(row => if keys.has(row.value.position) { row.value.amount.cents } else { 0 }),
   }
 }
 
-spec fn positions_for(rows: [MapEntry<Item, Position>], keys: [Item]) -> Total {
-  Total {
+spec fn positions_for(rows: [MapEntry<Item, Position>], keys: [Item]) -> SpecAmount {
+  SpecAmount {
     plays: rows.sum(row => if keys.has(row.key) { row.value.reported.plays } else { 0 }),
     cents: rows.sum(row => if keys.has(row.key) { row.value.reported.cents } else { 0 }),
   }
@@ -96,7 +96,7 @@ proof fn keys_balance(state: State, keys: [Item]) {
 
 proof fn key_balances(state: State, key: Item) {
   require is_balanced(state)
-  claim figures_for(state.figures.contents().entry_list(), [key]) == exact(state.booked(key))
+  claim figures_for(state.figures.contents().entry_list(), [key]) == as_spec(state.booked(key))
 
   rows = state.figures.contents().entry_list()
   prove state.figures.sum(figure => figure.share(key).plays)
@@ -122,7 +122,7 @@ proof fn add_figures(rows: [MapEntry<Item, Figure>], keys: [Item], key: Item) {
 proof fn add_position(rows: SpecMap<Item, Position>, keys: [Item], key: Item) {
   claim positions_for(rows.entry_list(), keys + [key])
     == if not keys.has(key) and rows.get(key) is some(position) {
-      positions_for(rows.entry_list(), keys).plus(exact(position.reported))
+      positions_for(rows.entry_list(), keys).plus(as_spec(position.reported))
     } else {
       positions_for(rows.entry_list(), keys)
     }
@@ -140,8 +140,8 @@ pub proof fn figures_add_up(state: State, report: Report) {
     if item.0 == id { state.reported(item) == report.figure(item) }
   }
 
-  claim total(state.figures.contents(), id, figure => exact(figure.amount))
-    == exact(report.totals.amount)
+  claim spec_sum(state.figures.contents(), id, figure => as_spec(figure.amount))
+    == as_spec(report.totals.amount)
 
   same_figures_add_up(state.figures.contents(), SpecMap.of(report.figures), id)
 }
@@ -158,7 +158,7 @@ proof fn same_figures_add_up(
     }
   }
 
-  claim total(stored, id, figure => exact(figure.amount)) == total(sent, id, exact)
+  claim spec_sum(stored, id, figure => as_spec(figure.amount)) == spec_sum(sent, id, as_spec)
   decreases sent.size()
 
   if sent.entry_list().last() is some(row) {

@@ -1,13 +1,12 @@
 // Changes the stored figures and adds them up, for every command that needs to.
-import ./amounts { Amount, nothing }
+import ./amounts { Amount, WideAmount, nothing }
 import ./invariants {
   catalog_decides, is_balanced, is_filed, leaves_sent_alone, position_for, stops_decide,
 }
 import ./names { Item, ReportId }
 import ./positions { Position }
+import ./spec_sums { as_spec, is_in, is_walk_of, spec_sum }
 import ./state { Figure, State, stays_balanced }
-import ./sums { exact, is_walk_of, total }
-import ./totals { Sum }
 
 // Every change to a figure goes through here. It takes the item's old figure out of its position,
 // and puts the new one in the position of the track that its name stands for now.
@@ -63,23 +62,23 @@ pub spec fn gain(before: State, after: State, key: Item) -> Int {
 }
 
 // Covers one report, or else all of them.
-pub fn add_up_figures(state: State, only: ReportId?) -> Sum {
+pub fn add_up_figures(state: State, only: ReportId?) -> WideAmount {
   spec figures = state.figures.contents()
-  claim result.exact() == total(figures, only, figure => exact(figure.amount))
+  claim result.as_spec() == spec_sum(figures, only, figure => as_spec(figure.amount))
 
-  var sum = Sum {}, walk = state.figures.all()
+  var sum = WideAmount {}, walk = state.figures.all()
   if only is some(id) { walk = walk.under(id) }
 
   spec var left = figures
   for row in take walk {
     invariant is_walk_of(_rest.rows_left(), left, only)
-    invariant sum.exact().plus(total(left, only, figure => exact(figure.amount)))
-      == total(figures, only, figure => exact(figure.amount))
+    invariant sum.as_spec().plus(spec_sum(left, only, figure => as_spec(figure.amount)))
+      == spec_sum(figures, only, figure => as_spec(figure.amount))
 
     sum.add(row.value().amount)
     spec left = left.without(row.key())
   }
 
-  prove every row in left.entry_list() { not sums.is_in(only, row.key) }
+  prove every row in left.entry_list() { not is_in(only, row.key) }
   sum
 }

@@ -6,8 +6,8 @@ import ./batches { Acknowledgment, Batch, BatchId, Line }
 import ./names { Item, ReportId, Service, TrackId, TrackName }
 import ./positions { Status }
 import ./reports { Fingerprint }
+import ./spec_sums { SpecAmount, as_spec, spec_sum }
 import ./state { State }
-import ./sums { Total, exact }
 
 pub spec fn is_sound(state: State) -> Bool {
   figures_are_filed(state)
@@ -110,7 +110,7 @@ pub spec fn keeps_revisions(before: State, after: State) -> Bool {
 
 // Whether the key has the report's latest revision, and what its stored figures add up to.
 pub spec fn is_latest(state: State, id: ReportId, key: Fingerprint) -> Bool {
-  stored = sums.total(state.figures.contents(), id, figure => exact(figure.amount))
+  stored = spec_sum(state.figures.contents(), id, figure => as_spec(figure.amount))
   key.id == id
     and state.reports.row(id)?.revision == key.revision
     and key.plays == stored.plays
@@ -164,9 +164,9 @@ pub spec fn has_sealed_just(state: State, lines: [Line]) -> Bool {
 pub spec fn accepted_was_acknowledged(state: State) -> Bool {
   count = state.acknowledgments.size()
   every item: Item {
-    total = accepted_through(state.batches, state.acknowledgments, count, item)
-    accepted_for(state, item).plays == total.plays
-      and accepted_for(state, item).cents == total.cents
+    history = accepted_through(state.batches, state.acknowledgments, count, item)
+    accepted_for(state, item).plays == history.plays
+      and accepted_for(state, item).cents == history.cents
   }
 }
 
@@ -176,8 +176,8 @@ pub spec fn accepted_through(
   acknowledgments: store.Table<BatchId, Acknowledgment>,
   last: Int,
   item: Item,
-) -> Total {
-  id = BatchId.of(last) else return Total { plays: 0, cents: 0 }
+) -> SpecAmount {
+  id = BatchId.of(last) else return SpecAmount { plays: 0, cents: 0 }
   earlier = accepted_through(batches, acknowledgments, last - 1, item)
   batch = batches.row(id) else return earlier
   acknowledgment = acknowledgments.row(id) else return earlier
@@ -190,8 +190,8 @@ pub spec fn accepted_from(
   count: Int,
   acknowledgment: Acknowledgment,
   item: Item,
-) -> Total {
-  Total {
+) -> SpecAmount {
+  SpecAmount {
     plays: range_list(0, count).sum(i => taken(lines, i, item, acknowledgment).plays),
     cents: range_list(0, count).sum(i => taken(lines, i, item, acknowledgment).cents),
   }

@@ -2,7 +2,7 @@
 // no queue. It has just the latest reports and what the accountants have booked, and subtracts.
 import sim
 import ./accounting
-import ./amounts { Amount, ControlTotals, nothing }
+import ./amounts { Amount, ControlTotals, WideAmount, WideTotals, nothing }
 import ./approvals
 import ./batches { Acknowledgment }
 import ./catalog
@@ -11,12 +11,12 @@ import ./helpers { is_allowed }
 import ./intake
 import ./limits
 import ./names { Item, Reason, ReportId, Service, Territory, TrackId, TrackName }
-import ./preview { Preview, Tally, TrackTally }
+import ./preview { Preview, TrackTotals }
 import ./replies
 import ./report_list
 import ./reports { Header, Line, Report }
 import ./state { Latest, Limit, State }
-import ./totals { Sum, Totals }
+import ./summary { Summary }
 import ./withdrawals
 
 // The world is small, so that steps often meet the same line.
@@ -61,11 +61,13 @@ fn every_item() -> List<Item> {
   items
 }
 
-fn total(entries: [Entry]) -> Amount {
+fn amount_of(entries: [Entry]) -> Amount {
   Amount { plays: entries.sum(it => it.1.plays), cents: entries.sum(it => it.1.cents) }
 }
 
-fn total_for(entries: [Entry], item: Item) -> Amount { total(entries.filter(it => it.0 == item)) }
+fn amount_for(entries: [Entry], item: Item) -> Amount {
+  amount_of(entries.filter(it => it.0 == item))
+}
 
 fn as_written(id: ReportId, lines: [Line]) -> List<Entry> {
   lines.map(
@@ -88,7 +90,7 @@ fn Model.reported(self) -> List<Entry> {
 fn Model.unsent(self) -> List<Entry> {
   (reported, sent) = (@reported(), @booked + @open)
   every_item().filter_map(item => {
-    (due, gone) = (total_for(reported, item), total_for(sent, item))
+    (due, gone) = (amount_for(reported, item), amount_for(sent, item))
     if due == gone { return none }
     (item, Amount { plays: due.plays - gone.plays, cents: due.cents - gone.cents })
   })
@@ -113,12 +115,12 @@ fn Model.figure_count(self, service: Service, name: TrackName) -> Int {
     (_, lines) = @latest.get(item.0) else return false
     item.0.service == service
       and item.1 == name
-      and total_for(as_written(item.0, lines), item) != nothing
+      and amount_for(as_written(item.0, lines), item) != nothing
   })
 }
 
 fn Model.is_withdrawn(self, header: Header, amount: Amount) -> Bool {
-  @withdrawn.any(((was, lines)) => was == header and total(as_written(was.id, lines)) == amount)
+  @withdrawn.any(((was, lines)) => was == header and amount_of(as_written(was.id, lines)) == amount)
 }
 
 // ## Steps
@@ -164,8 +166,8 @@ fn submit(edit state: State, edit model: Model, header: Header, lines: List<Line
   var report = Report(header)
   for line in lines { report.add(line) }
   (earlier, later) = (as_written(id, latest_lines), as_written(id, lines))
-  totals = ControlTotals { lines: lines.size, amount: total(later) }
-  changed = every_item().count(item => total_for(earlier, item) != total_for(later, item))
+  totals = ControlTotals { lines: lines.size, amount: amount_of(later) }
+  changed = every_item().count(item => amount_for(earlier, item) != amount_for(later, item))
 
   if model.is_withdrawn(header, totals.amount) {
     expect intake.submit(edit state, report, totals) fails :withdrawn
@@ -184,7 +186,7 @@ fn submit(edit state: State, edit model: Model, header: Header, lines: List<Line
 fn Model.add_movement(edit self, id: ReportId, before: [Entry]) {
   limit = @limits.get(id.service) else return
   after = @reported()
-  added = every_item().sum(it => (total_for(after, it).cents - total_for(before, it).cents).abs())
+  added = every_item().sum(it => (amount_for(after, it).cents - amount_for(before, it).cents).abs())
   @movements[id] = (@movements.get(id) else 0) + added
   if added > 0 and (@movements.get(id) else 0) > limit { @stopped.add(id) }
 }
@@ -209,7 +211,7 @@ fn withdraw(edit state: State, edit model: Model) {
   id = sim.one_of(report_ids)
   (latest, lines) = model.latest.get(id) else (0, [])
   header = Header { id, revision: max(1, latest + sim.one_of([0, 0, 0, -1, 1])) }
-  is_booked = every_item().any(item => item.0 == id and total_for(model.booked, item) != nothing)
+  is_booked = every_item().any(item => item.0 == id and amount_for(model.booked, item) != nothing)
   if latest == 0 {
     expect withdrawals.withdraw(edit state, header) fails :no_such_report
   } else if header.revision != latest {
@@ -269,7 +271,7 @@ fn collect(edit state: State, edit model: Model) {
 
 fn acknowledge(edit state: State, edit model: Model, may_reject: Bool = true) {
   if model.open.is_empty() { return }
-  totals = ControlTotals { lines: model.open.size, amount: total(model.open) }
+  totals = ControlTotals { lines: model.open.size, amount: amount_of(model.open) }
   var answer = Acknowledgment { totals, rejections: Map() }, accepted = List<Entry>()
   for index, (item, amount) in model.open {
     if may_reject and Sim.below(3) == 0 {
@@ -283,7 +285,7 @@ fn acknowledge(edit state: State, edit model: Model, may_reject: Bool = true) {
 
   for _ in 0..=Sim.below(2) {
     expect accounting.acknowledge(edit state, model.batches.size, answer)
-      == ControlTotals { lines: accepted.size, amount: total(accepted) }
+      == ControlTotals { lines: accepted.size, amount: amount_of(accepted) }
   }
 
   model.booked += accepted
@@ -306,9 +308,9 @@ fn release(edit state: State, edit model: Model, is_chosen: fn() -> Bool) {
 
 // ## Comparing
 
-fn sum_of(entries: [Entry], only: ReportId?) -> Sum {
-  amount = total(entries.filter(entry => only is none or only == entry.0.0))
-  Sum { plays: amount.plays, cents: amount.cents }
+fn wide_amount_of(entries: [Entry], only: ReportId?) -> WideAmount {
+  amount = amount_of(entries.filter(entry => only is none or only == entry.0.0))
+  WideAmount { plays: amount.plays, cents: amount.cents }
 }
 
 // Reads the held lines as a client would, by naming the last one of each page.
@@ -333,14 +335,17 @@ fn expect_preview(state: State, model: Model, id: ReportId) {
   tracks = track_names.filter_map(track => {
     lines = stopped.filter(entry => entry.0.1 == track)
     if lines.is_empty() { return none }
-    TrackTally { track, tally: Tally { lines: lines.size, sum: sum_of(lines, id) } }
+    TrackTotals {
+      track,
+      totals: WideTotals { lines: lines.size, amount: wide_amount_of(lines, id) },
+    }
   })
 
   expect preview.of_report(state, id) == Preview {
     revision: model.latest.get(id)?.0 else panic("a stopped report has a revision"),
-    tracks: tracks.sorted_by(entry => -entry.tally.sum.cents.abs()),
-    unmatched: Tally { lines: unmatched.size, sum: sum_of(unmatched, id) },
-    total: Tally { lines: stopped.size, sum: sum_of(stopped, id) },
+    tracks: tracks.sorted_by(entry => -entry.totals.amount.cents.abs()),
+    unmatched: WideTotals { lines: unmatched.size, amount: wide_amount_of(unmatched, id) },
+    stopped: WideTotals { lines: stopped.size, amount: wide_amount_of(stopped, id) },
   }
 
   expect_nothing_hidden(state, id)
@@ -350,7 +355,7 @@ fn expect_preview(state: State, model: Model, id: ReportId) {
 // pending has to be what the approver was shown, in the reply's lines that aren't about one track.
 fn expect_nothing_hidden(state: State, id: ReportId) {
   shown = preview.of_report(state, id)
-  var expected = totals.add_up(state, id).pending
+  var expected = summary.add_up(state, id).pending
   for line in replies.preview(shown).lines() {
     ["UNMATCHED" | "END", _, plays, cents] = line.words().list() else continue
     expected.add(Amount { plays: number(plays), cents: number(cents) })
@@ -359,7 +364,7 @@ fn expect_nothing_hidden(state: State, id: ReportId) {
   var later = copy state
   _ = approvals.approve(edit later, Header { id, revision: shown.revision })
   for name in track_names { _ = catalog.add_track(edit later, "{name}") }
-  expect totals.add_up(later, id).pending == expected
+  expect summary.add_up(later, id).pending == expected
 }
 
 fn number(text: Str) -> Int { text.to_int() else panic("the reply has a bad number") }
@@ -398,11 +403,11 @@ fn expect_agreement(state: State, model: Model) {
   waiting = unsent.filter(entry => model.is_held(entry))
   scopes: List<ReportId?> = [none, sim.one_of(report_ids)]
   for only in scopes {
-    expect totals.add_up(state, only) == Totals {
-      reported: sum_of(reported, only),
-      accepted: sum_of(model.booked, only),
-      pending: sum_of(pending, only),
-      held: sum_of(waiting, only),
+    expect summary.add_up(state, only) == Summary {
+      reported: wide_amount_of(reported, only),
+      accepted: wide_amount_of(model.booked, only),
+      pending: wide_amount_of(pending, only),
+      held: wide_amount_of(waiting, only),
     }
   }
 }

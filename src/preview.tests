@@ -1,3 +1,4 @@
+import ./amounts { WideAmount }
 import ./helpers { november, send_report, state_with_tracks }
 import ./limits
 
@@ -10,18 +11,20 @@ fn stopped_with(lines: [Str]) -> State {
   state
 }
 
-fn tally(lines: Int, plays: Int, cents: Int) -> Tally { Tally { lines, sum: Sum { plays, cents } } }
+fn wide_totals(lines: Int, plays: Int, cents: Int) -> WideTotals {
+  WideTotals { lines, amount: WideAmount { plays, cents } }
+}
 
 test "a track's lines are summed, and it's listed even if they cancel out" {
   state = stopped_with(["US 1 50 A", "DE 2 -50 A", "US 4 1 B", "US 8 99 Unknown"])
   expect of_report(state, november) == Preview {
     revision: 2,
     tracks: [
-      TrackTally { track: "B", tally: tally(1, 4, 1) },
-      TrackTally { track: "A", tally: tally(2, 3, 0) },
+      TrackTotals { track: "B", totals: wide_totals(1, 4, 1) },
+      TrackTotals { track: "A", totals: wide_totals(2, 3, 0) },
     ],
-    unmatched: tally(1, 8, 99),
-    total: tally(3, 7, 1),
+    unmatched: wide_totals(1, 8, 99),
+    stopped: wide_totals(3, 7, 1),
   }
 }
 
@@ -34,7 +37,7 @@ test "the largest cents come first, ignoring sign, and the total covers tracks t
   shown = of_report(state, november, size)
   order: List<Text> = ["E", "C", "A", "D", "F", "B"]
   expect shown.tracks.map(entry => "{entry.track}") == order.first_items(size)
-  expect shown.tracks[0].tally == tally(2, 2, 9)
-  expect shown.total == tally(7, 7, 8)
-  expect shown.unmatched == tally(2, 6, 8)
+  expect shown.tracks[0].totals == wide_totals(2, 2, 9)
+  expect shown.stopped == wide_totals(7, 7, 8)
+  expect shown.unmatched == wide_totals(2, 6, 8)
 }

@@ -1,16 +1,16 @@
 // Writes the replies that have more than a word or two. README.md describes them.
-import ./amounts { Amount, ControlTotals }
+import ./amounts { Amount, ControlTotals, WideAmount, WideTotals }
 import ./batches { Batch, BatchId }
 import ./held { HeldLine }
 import ./names { Item, ReportId }
-import ./preview { Preview, Tally }
+import ./preview { Preview }
 import ./state { Latest }
-import ./totals { Sum, Totals }
+import ./summary { Summary }
 
 pub fn batch(id: BatchId, sealed: Batch) -> Text {
   var reply = "BATCH {id}\n"
   for index, line in sealed.lines { reply.add("{index + 1} {entry(line.item, line.amount)}\n") }
-  reply + "END {control_totals(sealed.totals)}"
+  reply + "END {control_totals_text(sealed.totals)}"
 }
 
 pub fn held_lines(lines: [HeldLine]) -> Text {
@@ -38,25 +38,29 @@ pub fn reports(page: [(ReportId, Latest)]) -> Text {
 
 pub fn preview(shown: Preview) -> Text {
   var reply = "PREVIEW {shown.revision}\n"
-  for line in shown.tracks { reply.add("{tally(line.tally)} {line.track}\n") }
-  if shown.unmatched.lines > 0 { reply.add("UNMATCHED {tally(shown.unmatched)}\n") }
-  reply + "END {tally(shown.total)}"
+  for line in shown.tracks { reply.add("{wide_totals_text(line.totals)} {line.track}\n") }
+  if shown.unmatched.lines > 0 { reply.add("UNMATCHED {wide_totals_text(shown.unmatched)}\n") }
+  reply + "END {wide_totals_text(shown.stopped)}"
 }
 
-fn tally(counted: Tally) -> Text { "{counted.lines} {sum(counted.sum)}" }
-
-pub fn sums(books: Totals) -> Text {
-  "OK reported {sum(books.reported)} accepted {sum(books.accepted)} "
-    + "pending {sum(books.pending)} held {sum(books.held)}"
+pub fn summary(books: Summary) -> Text {
+  "OK reported {wide_amount_text(books.reported)} accepted {wide_amount_text(books.accepted)} "
+    + "pending {wide_amount_text(books.pending)} held {wide_amount_text(books.held)}"
 }
-
-fn sum(total: Sum) -> Text { "{total.plays} {total.cents}" }
 
 fn entry(item: Item, amount: Amount) -> Text {
   (report, track, territory) = item
-  "{report.month} {report.service} {territory} {numbers(amount)} {track}"
+  "{report.month} {report.service} {territory} {amount_text(amount)} {track}"
 }
 
-pub fn control_totals(totals: ControlTotals) -> Text { "{totals.lines} {numbers(totals.amount)}" }
+pub fn control_totals_text(totals: ControlTotals) -> Text {
+  "{totals.lines} {amount_text(totals.amount)}"
+}
 
-fn numbers(amount: Amount) -> Text { "{amount.plays} {amount.cents}" }
+fn wide_totals_text(totals: WideTotals) -> Text {
+  "{totals.lines} {wide_amount_text(totals.amount)}"
+}
+
+fn amount_text(amount: Amount) -> Text { "{amount.plays} {amount.cents}" }
+
+fn wide_amount_text(amount: WideAmount) -> Text { "{amount.plays} {amount.cents}" }

@@ -19,11 +19,11 @@ pub data Fingerprint { id: ReportId, revision: Revision, plays: Int, cents: Int 
 
 pub Fingerprint is Ordered
 
-pub fn Header.fingerprint(self, total: Amount) -> Fingerprint {
+pub fn Header.fingerprint(self, amount: Amount) -> Fingerprint {
   claim result.id == @id and result.revision == @revision
-  claim result.plays == total.plays and result.cents == total.cents
+  claim result.plays == amount.plays and result.cents == amount.cents
 
-  Fingerprint { id: @id, revision: @revision, plays: total.plays, cents: total.cents }
+  Fingerprint { id: @id, revision: @revision, plays: amount.plays, cents: amount.cents }
 }
 
 pub type Report {

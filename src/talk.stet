@@ -25,7 +25,7 @@ import ./replies
 import ./report_list
 import ./reports { Report }
 import ./state { State, database }
-import ./totals as books
+import ./summary
 import ./withdrawals
 
 const max_line_size = 512
@@ -108,8 +108,8 @@ fn respond(edit connection: Connection) -> Text {
     :totals(only) => {
       // This may read every row, so it takes turns with the other clients.
       state = database.state()
-      replies.sums(
-        cores.compute(() => books.add_up(state, only)) else fail listener.EndReason.aborted
+      replies.summary(
+        cores.compute(() => summary.add_up(state, only)) else fail listener.EndReason.aborted
       )
     }
     :limit(service) => {
@@ -203,7 +203,7 @@ fn receive_acknowledgment(edit connection: Connection, id: BatchId) -> Text {
 
   acknowledgment = Acknowledgment { totals, rejections }
   accepted = save(state => accounting.acknowledge(edit state, id, acknowledgment))
-  "OK {replies.control_totals(accepted)}"
+  "OK {replies.control_totals_text(accepted)}"
 }
 
 // A change that runs out of memory is stopped. It has a task of its own, so that the connection is

@@ -69,8 +69,8 @@ pub fn withdraw(edit state: State, header: Header) -> Size fails Refusal {
 
   // A report's limits keep its totals within an Int.
   sum = add_up_figures(state, header.id)
-  total = Amount { plays: Int(sum.plays), cents: Int(sum.cents) }
-  state.withdrawals.put(header.fingerprint(total), Withdrawal {})
+  amount = Amount { plays: Int(sum.plays), cents: Int(sum.cents) }
+  state.withdrawals.put(header.fingerprint(amount), Withdrawal {})
 
   remove_figures(edit state, header.id)
   prove if is_sound(old state) {

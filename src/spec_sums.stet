@@ -2,25 +2,27 @@
 import ./amounts { Amount }
 import ./names { Item, ReportId }
 
-// An Amount that can't overflow.
-pub spec data Total { plays: Int, cents: Int }
+// An amount in a claim, where no sum can overflow.
+pub spec data SpecAmount { plays: Int, cents: Int }
 
-pub spec fn exact(amount: Amount) -> Total { Total { plays: amount.plays, cents: amount.cents } }
+pub spec fn as_spec(amount: Amount) -> SpecAmount {
+  SpecAmount { plays: amount.plays, cents: amount.cents }
+}
 
-pub spec fn Total.plus(self, other: Total) -> Total {
-  Total { plays: @plays + other.plays, cents: @cents + other.cents }
+pub spec fn SpecAmount.plus(self, other: SpecAmount) -> SpecAmount {
+  SpecAmount { plays: @plays + other.plays, cents: @cents + other.cents }
 }
 
 // Whether the item belongs to this report. With none, every item counts.
 pub spec fn is_in(only: ReportId?, item: Item) -> Bool { only is not some(id) or item.0 == id }
 
 // Adds up a part of each of the report's rows.
-pub spec fn total<V: Copy + Owned>(
+pub spec fn spec_sum<V: Copy + Owned>(
   rows: SpecMap<Item, V>,
   only: ReportId?,
-  part: fn(V) -> Total,
-) -> Total {
-  Total {
+  part: fn(V) -> SpecAmount,
+) -> SpecAmount {
+  SpecAmount {
     plays: rows.entry_list()
       .sum(row => if is_in(only, row.key) { part(row.value).plays } else { 0 }),
     cents: rows.entry_list()
@@ -29,7 +31,7 @@ pub spec fn total<V: Copy + Owned>(
 }
 
 // Counts the report's rows that pass a test.
-pub spec fn count<V: Copy + Owned>(
+pub spec fn spec_count<V: Copy + Owned>(
   rows: SpecMap<Item, V>,
   id: ReportId,
   passes: fn(V) -> Bool,
