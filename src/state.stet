@@ -9,9 +9,14 @@ import ./positions { Position }
 import ./refusals { Refusal }
 import ./reports { Fingerprint, Revision }
 
+// ## Tables
+
+// These two rows are empty because their tables are used as sets. All that's known of a track is
+// its id, and of a withdrawal its fingerprint, and those are the keys.
 pub data Track {}
-pub data Match { track: TrackId }
 pub data Withdrawal {}
+
+pub data Match { track: TrackId }
 
 // In cents. Any number of revisions may add to it, so an Int isn't enough.
 pub type Movement = i128 where it >= 0
@@ -65,78 +70,135 @@ pub State is store.Tables
 
 pub const database = saved_state.Database<State>.new()
 
+// ## Reading and saving rows
+
+// What the latest report gives for an item.
+pub fn State.reported(self, item: Item) -> Amount { @figures.get(item)?.amount else nothing }
+
+// A name that has no match stands for itself, whether or not it's in the catalog.
+pub fn State.track_for(self, service: Service, name: TrackName) -> TrackName {
+  if @matches.get((service, name)) is some(found) { found.track } else { name }
+}
+
+// The key of the position that an item's figure counts toward.
+pub fn State.position_key(self, item: Item) -> Item {
+  (report, name, territory) = item
+  (report, @track_for(report.service, name), territory)
+}
+
+pub fn State.is_in_catalog(self, name: TrackName) -> Bool {
+  TrackId.of(name) is some(id) and @catalog.has(id)
+}
+
+pub fn State.is_stopped(self, id: ReportId) -> Bool { @reports.get(id)?.is_stopped else false }
+
+pub fn State.save_position(edit self, item: Item, take position: Position) {
+  if position.is_blank() { @positions.remove(item) } else { @positions.put(item, position) }
+}
+
+// The batch that's waiting to be acknowledged.
+pub fn State.open_batch(self) -> BatchId? {
+  claim if invariants.one_batch_is_out(self) {
+    every id: BatchId {
+      (result == id) == (@batches.has(id) and not @acknowledgments.has(id))
+    }
+  }
+
+  last = try BatchId.of(@batches.size())
+  if @acknowledgments.has(last) { none } else { last }
+}
+
+pub fn State.batch(self, id: BatchId) -> Batch fails Refusal {
+  @batches.get(id) else fail Refusal.no_such_batch
+}
+
+// ## Rules
+
 pub State is saved_state.Stored {
-  // This runs after every change, and nothing is saved if a rule is broken.
+  // This runs after every change, and nothing is saved if a rule is broken. The rules are also
+  // proved for every command, which only works if their `proved require` lines stay in here.
   fn rules(before: State, after: State, edit tx: saved_state.Tx) {
-    tracks_stay = after.catalog.all_old_rows(before.catalog, _ => false)
-    kept_tracks_stay = tx.keeps_rule("a track stays in the catalog", tracks_stay)
-    proved require kept_tracks_stay
+    // `keeps_rule` checks a rule, and has it proved just as it's written, whatever rows are stored.
+    kept_tracks = tx.keeps_rule("a track stays in the catalog", tracks_stay(before, after))
+    proved require kept_tracks
 
-    // Otherwise a late copy of an earlier revision could undo a correction.
-    revisions_rise = after.reports.all_changes(before.reports, (id, earlier, later) => {
-      (earlier?.revision else 0) <= (later?.revision else 0) or after.is_gone(id)
-    })
+    kept_revisions =
+      tx.keeps_rule("only a withdrawal takes a revision back", revisions_rise(before, after))
+    proved require kept_revisions
 
-    kept_revisions_rise = tx.keeps_rule("only a withdrawal takes a revision back", revisions_rise)
-    proved require kept_revisions_rise
+    kept_withdrawals =
+      tx.keeps_rule("a withdrawal is never forgotten", withdrawals_stay(before, after))
+    proved require kept_withdrawals
 
-    withdrawals_stay = after.withdrawals.all_old_rows(before.withdrawals, _ => false)
-    kept_withdrawals_stay = tx.keeps_rule("a withdrawal is never forgotten", withdrawals_stay)
-    proved require kept_withdrawals_stay
+    kept_stops = tx.keeps_rule(
+      "only an approval undoes a stop, or a remaining report's movement",
+      stops_stay(before, after),
+    )
+    proved require kept_stops
 
-    // Otherwise a revision could clear itself, or wipe out the movement that came before it.
-    stops_stay = after.reports.all_changes(before.reports, (_, earlier, later) => {
-      earlier is not some(was) or may_follow(was, later)
-    })
+    kept_batches = tx.keeps_rule("a sealed batch never changes", batches_stay(before, after))
+    proved require kept_batches
 
-    kept_stops_stay =
-      tx.keeps_rule("only an approval undoes a stop, or a remaining report's movement", stops_stay)
-    proved require kept_stops_stay
+    kept_acknowledgments =
+      tx.keeps_rule("an acknowledgment never changes", acknowledgments_stay(before, after))
+    proved require kept_acknowledgments
 
-    batches_stay = after.batches.all_old_rows(before.batches, _ => false)
-    kept_batches_stay = tx.keeps_rule("a sealed batch never changes", batches_stay)
-    proved require kept_batches_stay
+    kept_totals = tx.keeps_rule(
+      "an acknowledgment has its batch's totals",
+      acknowledgments_have_right_totals(before, after),
+    )
+    proved require kept_totals
 
-    tracks_are_known = after.batches.all_changes(before.batches, (_, _, added) => {
-      added is not some(batch) or batch.lines.all(line => after.is_in_catalog(line.item.1))
-    })
-
+    // `guard_rule` only checks a rule. These three need proofs of their own, which follow.
+    tracks_are_known = new_batches_have_known_tracks(before, after)
     tx.guard_rule("a batch has only tracks from the catalog", tracks_are_known)
 
-    reports_are_clear = after.batches.all_changes(before.batches, (_, _, added) => {
-      added is not some(batch) or batch.lines.all(line => {
-        not before.is_stopped(line.item.0) and not after.is_stopped(line.item.0)
-      })
-    })
-
+    reports_are_clear = new_batches_have_clear_reports(before, after)
     tx.guard_rule("a new batch has no line of a stopped report", reports_are_clear)
-
-    acknowledgments_stay = after.acknowledgments.all_old_rows(before.acknowledgments, _ => false)
-    kept_acknowledgments_stay =
-      tx.keeps_rule("an acknowledgment never changes", acknowledgments_stay)
-    proved require kept_acknowledgments_stay
-
-    totals_match = after.acknowledgments.all_changes(before.acknowledgments, (id, _, added) => {
-      added is none or after.batches.get(id)?.totals == added?.totals
-    })
-
-    kept_totals_match = tx.keeps_rule("an acknowledgment has its batch's totals", totals_match)
-    proved require kept_totals_match
 
     books_balance = positions_match_figures(before, after, amount => amount.plays)
       and positions_match_figures(before, after, amount => amount.cents)
     tx.guard_rule("accepted, pending and held lines equal the latest reports", books_balance)
 
     if not tx.skips_proof {
-      // `keeps_rule` can't prove `totals_match` through a loop if the key's type has a `where`, so
-      // the same rule is stated again for the prover.
-      proved require stays_balanced(before, after)
-
+      // COLLECT goes by what the positions say of their tracks and reports, so the first two only
+      // follow if the books are sound. Every change has to keep them so.
       proved require if invariants.is_sound(before) { invariants.is_sound(after) }
       proved require if invariants.is_sound(before) { tracks_are_known }
       proved require if invariants.is_sound(before) { reports_are_clear }
+
+      // `books_balance` uses the store's `Table.totals_match`, which the prover can't follow
+      // through a loop if the key's type has a `where`. So this states the same rule again.
+      proved require stays_balanced(before, after)
     }
   }
+}
+
+inline fn tracks_stay(before: State, after: State) -> Bool {
+  after.catalog.all_old_rows(before.catalog, _ => false)
+}
+
+// Otherwise a late copy of an earlier revision could undo a correction.
+inline fn revisions_rise(before: State, after: State) -> Bool {
+  after.reports.all_changes(before.reports, (id, earlier, later) => {
+    (earlier?.revision else 0) <= (later?.revision else 0) or after.is_gone(id)
+  })
+}
+
+// Whether the books have neither a revision nor a figure of the report, as after a withdrawal.
+fn State.is_gone(self, id: ReportId) -> Bool {
+  not @reports.has(id) and @figures.count_under(id) == 0
+}
+
+inline fn withdrawals_stay(before: State, after: State) -> Bool {
+  after.withdrawals.all_old_rows(before.withdrawals, _ => false)
+}
+
+// Otherwise a revision could clear itself, or wipe out the movement that came before it.
+inline fn stops_stay(before: State, after: State) -> Bool {
+  after.reports.all_changes(before.reports, (_, earlier, later) => {
+    earlier is not some(was) or may_follow(was, later)
+  })
 }
 
 fn may_follow(earlier: Latest, next: Latest?) -> Bool {
@@ -146,6 +208,34 @@ fn may_follow(earlier: Latest, next: Latest?) -> Bool {
   } else {
     later.movement >= earlier.movement
   }
+}
+
+inline fn batches_stay(before: State, after: State) -> Bool {
+  after.batches.all_old_rows(before.batches, _ => false)
+}
+
+inline fn acknowledgments_stay(before: State, after: State) -> Bool {
+  after.acknowledgments.all_old_rows(before.acknowledgments, _ => false)
+}
+
+inline fn acknowledgments_have_right_totals(before: State, after: State) -> Bool {
+  after.acknowledgments.all_changes(before.acknowledgments, (id, _, added) => {
+    added is none or after.batches.get(id)?.totals == added?.totals
+  })
+}
+
+inline fn new_batches_have_known_tracks(before: State, after: State) -> Bool {
+  after.batches.all_changes(before.batches, (_, _, added) => {
+    added is not some(batch) or batch.lines.all(line => after.is_in_catalog(line.item.1))
+  })
+}
+
+inline fn new_batches_have_clear_reports(before: State, after: State) -> Bool {
+  after.batches.all_changes(before.batches, (_, _, added) => {
+    added is not some(batch) or batch.lines.all(line => {
+      not before.is_stopped(line.item.0) and not after.is_stopped(line.item.0)
+    })
+  })
 }
 
 inline fn positions_match_figures(
@@ -178,48 +268,3 @@ pub fn Figure.share(self, key: Item) -> Amount {
 }
 
 pub spec fn State.booked(self, key: Item) -> Amount { @positions.row(key)?.reported else nothing }
-
-// What the latest report gives for an item.
-pub fn State.reported(self, item: Item) -> Amount { @figures.get(item)?.amount else nothing }
-
-// A name that has no match stands for itself, whether or not it's in the catalog.
-pub fn State.track_for(self, service: Service, name: TrackName) -> TrackName {
-  if @matches.get((service, name)) is some(found) { found.track } else { name }
-}
-
-// The key of the position that an item's figure counts toward.
-pub fn State.position_key(self, item: Item) -> Item {
-  (report, name, territory) = item
-  (report, @track_for(report.service, name), territory)
-}
-
-pub fn State.is_in_catalog(self, name: TrackName) -> Bool {
-  TrackId.of(name) is some(id) and @catalog.has(id)
-}
-
-pub fn State.is_stopped(self, id: ReportId) -> Bool { @reports.get(id)?.is_stopped else false }
-
-// Whether the books have neither a revision nor a figure of the report, as after a withdrawal.
-fn State.is_gone(self, id: ReportId) -> Bool {
-  not @reports.has(id) and @figures.count_under(id) == 0
-}
-
-pub fn State.save_position(edit self, item: Item, take position: Position) {
-  if position.is_blank() { @positions.remove(item) } else { @positions.put(item, position) }
-}
-
-// The batch that's waiting to be acknowledged.
-pub fn State.open_batch(self) -> BatchId? {
-  claim if invariants.one_batch_is_out(self) {
-    every id: BatchId {
-      (result == id) == (@batches.has(id) and not @acknowledgments.has(id))
-    }
-  }
-
-  last = try BatchId.of(@batches.size())
-  if @acknowledgments.has(last) { none } else { last }
-}
-
-pub fn State.batch(self, id: BatchId) -> Batch fails Refusal {
-  @batches.get(id) else fail Refusal.no_such_batch
-}
