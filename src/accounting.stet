@@ -8,7 +8,7 @@ import ./invariants {
 }
 import ./names { Item }
 import ./refusals { Refusal }
-import ./state { State }
+import ./state { State, pending_queue }
 
 // Returns the batch that's waiting to be acknowledged, or else seals one from the oldest months'
 // pending lines. Returns none if there aren't any.
@@ -55,7 +55,7 @@ pub inline fn collect(edit state: State, max_lines: Size = batches.max_lines) ->
 
   if state.open_batch() is some(id) { return id }
 
-  items = state.positions.all_with_key(it => it.queue, "pending").limit(max_lines).keys()
+  items = state.positions.all_with_key(it => it.queue, pending_queue).limit(max_lines).keys()
   prove every item in items { status_of(state, item) is :pending }
   prove if items.size < max_lines {
     every item: Item { items.has(item) or status_of(state, item) is not :pending }

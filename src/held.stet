@@ -4,7 +4,7 @@ import ./amounts { Amount }
 import ./invariants { is_sound, leaves_sent_alone, leaves_stops_alone, status_of }
 import ./names { Item, Reason }
 import ./refusals { Refusal }
-import ./state { State }
+import ./state { State, held_queue }
 
 pub const page_size = 1_000
 
@@ -24,7 +24,7 @@ pub fn page(state: State, after: Item?, size: Size = page_size) -> List<HeldLine
     }
   }
 
-  var walk = state.positions.all_with_key(it => it.queue, "held")
+  var walk = state.positions.all_with_key(it => it.queue, held_queue)
   if after is some(last) { walk = walk.after(last) }
   items = walk.limit(size).keys()
   items.map(item => {

@@ -39,6 +39,11 @@ pub FigureIndexes is store.Indexes<Item, Figure> {
   }
 }
 
+// The keys of the `queue` index, by which COLLECT and HELD each find just their own lines. They're
+// texts because a variant can't be a key.
+pub const pending_queue: Str = "pending"
+pub const held_queue: Str = "held"
+
 pub data PositionIndexes { queue: store.Index<Text>, unmatched: store.Index<TrackName> }
 
 pub PositionIndexes is store.Indexes<Item, Position> {
@@ -47,8 +52,8 @@ pub PositionIndexes is store.Indexes<Item, Position> {
     if not position.is_recognized { @unmatched.add(track) }
 
     match position.status() {
-      :pending => @queue.add("pending")
-      :stopped | :unmatched | :rejected(_) => @queue.add("held")
+      :pending => @queue.add(pending_queue)
+      :stopped | :unmatched | :rejected(_) => @queue.add(held_queue)
       :up_to_date => {}
     }
   }
