@@ -3,11 +3,11 @@ import ./amounts { ControlTotals, nothing }
 import ./balance
 import ./figures { gain, set_figure }
 import ./invariants {
-  catalog_decides, figures_are_filed, is_balanced, is_sound, is_stopped, position_for,
-  leaves_sent_alone, stops_decide,
+  catalog_decides, figures_are_filed, is_balanced, is_latest, is_sound, is_stopped,
+  leaves_sent_alone, position_for, stops_decide,
 }
 import ./movements
-import ./names { Item }
+import ./names { Item, ReportId, Service }
 import ./refusals { Refusal }
 import ./reports { Fingerprint, Report }
 import ./standings
@@ -16,33 +16,28 @@ import ./state { State, stays_balanced }
 // Makes this the latest report for its month and service, and returns how many figures changed.
 pub fn submit(edit state: State, report: Report, totals: ControlTotals) -> Size fails Refusal {
   spec id = report.header.id
-  spec last_revision = (old state).reports.row(id)?.revision else 0
-  spec is_identical = every item: Item {
-    if item.0 == id { (old state).reported(item) == report.figure(item) }
-  }
+  spec is_identical = has_same_figures(old state, report)
 
-  spec is_withdrawn = (old state).withdrawals.has(report.header.fingerprint(report.totals.amount))
+  // When it's taken.
+  claim succeeds == (totals == report.totals and may_take(old state, report))
+  claim if fails { identical(state, old state) }
 
-  claim if is_sound(old state) { is_sound(state) }
-  claim leaves_sent_alone(old state, state) and stays_balanced(old state, state)
-
-  // A report can't make its own tracks recognized.
-  claim identical(state.catalog, old state.catalog) and identical(state.matches, old state.matches)
-
-  // The stored figures become this report's, and those of other reports are left alone.
-  claim if succeeds {
-    every item: Item {
-      state.reported(item)
-        == if item.0 == id { report.figure(item) } else { (old state).reported(item) }
-    }
-  }
-
+  // What's stored. Resending an identical report adds nothing, whatever its revision.
   claim if succeeds { state.reports.row(id)?.revision == report.header.revision }
-
-  // Resending an identical report adds nothing, whatever its revision.
+  claim if succeeds { has_same_figures(state, report) }
   claim if is_identical { identical(state.positions, old state.positions) }
 
-  // The movement goes by the cents that each track and territory really gained or lost.
+  // A withdrawal goes by the stored figures, so they add up to the totals that a copy will have.
+  claim if succeeds {
+    is_known_as(state, id, report.header.fingerprint(totals.amount))
+  } by {
+    balance.figures_add_up(state, report)
+  }
+
+  // The books never take in a revision that was withdrawn.
+  claim if succeeds { is_not_withdrawn(state, id) } by { balance.figures_add_up(state, report) }
+
+  // The movement. It goes by the cents that each track and territory really gained or lost.
   claim if succeeds and is_sound(old state) {
     if movements.shifts_of(old state, report, changed_items(old state, report)) returns shifts {
       (every key: Item { gain(old state, state, key) == (shifts.get(key) else 0) })
@@ -51,39 +46,18 @@ pub fn submit(edit state: State, report: Report, totals: ControlTotals) -> Size 
     }
   }
 
-  // No correction that's over the limit gets through, even on a single line.
-  claim if is_sound(old state)
-      and last_revision > 0
-      and not is_stopped(state, id)
-      and state.limits.row(id.service) is some(limit) {
-    every key: Item { -limit <= gain(old state, state, key) <= limit }
-  }
-
-  // No revision clears a report, or touches another one or a limit.
+  // The stop. No revision clears it, and no correction that's over the limit gets past it.
   claim if is_stopped(old state, id) { is_stopped(state, id) }
-  claim state.reports.differs_only_at(old state.reports, id)
-    and identical(state.limits, old state.limits)
-
-  claim succeeds
-    == (totals == report.totals
-      and not is_withdrawn
-      and (report.header.revision > last_revision
-        or (report.header.revision == last_revision and is_identical)))
-
-  // The books never take in a revision that was withdrawn. A withdrawal goes by the stored figures,
-  // so this also says that those add up to the totals which a copy of the report will have.
-  claim if succeeds {
-    every key: Fingerprint {
-      if invariants.is_latest(state, id, key) {
-        key == report.header.fingerprint(totals.amount) and not state.withdrawals.has(key)
-      }
-    }
-  } by {
-    balance.figures_add_up(state, report)
+  claim if is_sound(old state) and (old state).reports.has(id) and not is_stopped(state, id) {
+    is_within_limit(old state, state, id.service)
   }
 
-  claim if fails { identical(state, old state) }
-  claim identical(state.withdrawals, old state.withdrawals)
+  // What it leaves alone.
+  claim leaves_the_rest_alone(old state, state, id)
+
+  // These two are here to help prove State.rules, which asks them of every change.
+  claim if is_sound(old state) { is_sound(state) }
+  claim stays_balanced(old state, state)
 
   if totals != report.totals { fail Refusal.wrong_totals }
 
@@ -107,6 +81,54 @@ pub fn submit(edit state: State, report: Report, totals: ControlTotals) -> Size 
   // This comes last, since the store is slow to go over rows that a stop has just rewritten.
   standings.save_latest(edit state, header.id, revised)
   changed.size
+}
+
+// Whether the report wasn't withdrawn, and is a later revision or a copy of the latest.
+spec fn may_take(state: State, report: Report) -> Bool {
+  header = report.header
+  last_revision = state.reports.row(header.id)?.revision else 0
+  not state.withdrawals.has(header.fingerprint(report.totals.amount))
+    and (header.revision > last_revision
+      or (header.revision == last_revision and has_same_figures(state, report)))
+}
+
+spec fn has_same_figures(state: State, report: Report) -> Bool {
+  every item: Item {
+    if item.0 == report.header.id { state.reported(item) == report.figure(item) }
+  }
+}
+
+// Whether withdrawing the stored report could leave no fingerprint but this one.
+spec fn is_known_as(state: State, id: ReportId, fingerprint: Fingerprint) -> Bool {
+  every key: Fingerprint {
+    if is_latest(state, id, key) { key == fingerprint }
+  }
+}
+
+spec fn is_not_withdrawn(state: State, id: ReportId) -> Bool {
+  every key: Fingerprint {
+    if is_latest(state, id, key) { not state.withdrawals.has(key) }
+  }
+}
+
+// Whether no single line gained or lost more than the service's limit, if it has one.
+spec fn is_within_limit(before: State, after: State, service: Service) -> Bool {
+  limit = after.limits.row(service) else return true
+  every key: Item { -limit <= gain(before, after, key) <= limit }
+}
+
+// A report touches no other report, and nothing that the accountants have. Nor does it change a
+// limit or a withdrawal, or make its own tracks recognized.
+spec fn leaves_the_rest_alone(before: State, after: State, id: ReportId) -> Bool {
+  after.reports.differs_only_at(before.reports, id)
+    and (every item: Item {
+      item.0 == id or after.reported(item) == before.reported(item)
+    })
+    and leaves_sent_alone(before, after)
+    and identical(after.limits, before.limits)
+    and identical(after.withdrawals, before.withdrawals)
+    and identical(after.catalog, before.catalog)
+    and identical(after.matches, before.matches)
 }
 
 fn changed_items(state: State, report: Report) -> List<Item> {

@@ -10,13 +10,20 @@ pub fn after_revision(state: State, report: Report, changed: [Item]) -> Latest {
   spec id = report.header.id
   claim result.revision == report.header.revision
   claim obeys_limit(state, id, shifts_of(state, report, changed), result)
-  claim if changed.is_empty() { result.is_stopped == is_stopped(state, id) }
+
+  // A stopped report stays stopped. `obeys_limit` only says so if `shifts_of` returns, which
+  // nothing proves, and which the code doesn't call for a service that has no limit.
   claim if is_stopped(state, id) { result.is_stopped }
+
+  // No correction that's over the limit leaves the report clear, even on a single line.
   claim if state.reports.has(id)
       and not result.is_stopped
       and state.limits.row(id.service) is some(limit) {
     every key: Item { -limit <= shift_at(state, report, changed, key) <= limit }
   }
+
+  // This is just here to help prove that an identical report adds nothing.
+  claim if changed.is_empty() { result.is_stopped == is_stopped(state, id) }
 
   header = report.header
   var latest = state.reports.get(header.id) else return Latest { revision: header.revision }
