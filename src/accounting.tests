@@ -46,7 +46,7 @@ test "several revisions make one adjustment to what was accepted" {
   expect not state.positions.has(item("B"))
 }
 
-test "a withdrawn line is reversed only if it was accepted" {
+test "a line that a revision leaves out is reversed only if it was accepted" {
   var state = state_with_tracks(["A", "B"])
   _ = send_report(edit state, 1, ["US 10 4 A", "US 7 3 B"])
   _ = collect(edit state)

@@ -54,7 +54,7 @@ pub fn add_track(edit state: State, id: TrackId) -> Size {
 // many figures moved to that track.
 //
 // This also mends a wrong match. Whatever was accepted under the wrong track is then reversed, as
-// if a report had withdrawn it.
+// if a revision had left it out.
 pub fn match_name(edit state: State, service: Service, name: TrackName, track: TrackId) -> Size
     fails Refusal {
   claim if is_sound(old state) { is_sound(state) }

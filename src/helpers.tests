@@ -45,6 +45,13 @@ pub fn send_report(edit state: State, revision: Revision, lines: [Str]) -> Size 
   intake.submit(edit state, report, report.totals)
 }
 
+// Has the tracks A and B, and these lines as revision 1.
+pub fn state_with_report(lines: [Str]) -> State {
+  var state = state_with_tracks(["A", "B"])
+  _ = send_report(edit state, 1, lines)
+  state
+}
+
 pub fn collect_lines(edit state: State) -> List<(Item, Amount)> {
   id = accounting.collect(edit state) else return []
   state.batch(id).lines.map(line => (line.item, line.amount))

@@ -2,7 +2,7 @@ import ./helpers { amount, item, position, report_of, send_report, state_with_tr
 import ./names { ReportId }
 import ./reports { Header }
 
-test "a revision's figures replace the earlier ones, and those that it leaves out are withdrawn" {
+test "a revision's figures replace the earlier ones, and those that it leaves out are dropped" {
   var state = state_with_tracks(["A", "B", "C"])
   expect send_report(edit state, 1, ["US 10 4 A", "DE 5 2 A", "US 7 3 B"]) == 3
   expect send_report(edit state, 2, ["US 10 4 A", "DE 5 1 A", "US 1 1 C"]) == 3

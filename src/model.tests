@@ -61,12 +61,12 @@ fn every_item() -> List<Item> {
   items
 }
 
-fn amount_of(entries: [Entry]) -> Amount {
+fn amount_in(entries: [Entry]) -> Amount {
   Amount { plays: entries.sum(it => it.1.plays), cents: entries.sum(it => it.1.cents) }
 }
 
 fn amount_for(entries: [Entry], item: Item) -> Amount {
-  amount_of(entries.filter(it => it.0 == item))
+  amount_in(entries.filter(it => it.0 == item))
 }
 
 fn as_written(id: ReportId, lines: [Line]) -> List<Entry> {
@@ -120,12 +120,12 @@ fn Model.figure_count(self, service: Service, name: TrackName) -> Int {
 }
 
 fn Model.is_withdrawn(self, header: Header, amount: Amount) -> Bool {
-  @withdrawn.any(((was, lines)) => was == header and amount_of(as_written(was.id, lines)) == amount)
+  @withdrawn.any(((was, lines)) => was == header and amount_in(as_written(was.id, lines)) == amount)
 }
 
 // ## Steps
 
-fn send_report(edit state: State, edit model: Model) {
+fn send_random_report(edit state: State, edit model: Model) {
   id = sim.one_of(report_ids)
   (latest, latest_lines) = model.latest.get(id) else (0, [])
   revision = max(1, latest + sim.one_of([1, 1, 2, 0, -1]))
@@ -166,7 +166,7 @@ fn submit(edit state: State, edit model: Model, header: Header, lines: List<Line
   var report = Report(header)
   for line in lines { report.add(line) }
   (earlier, later) = (as_written(id, latest_lines), as_written(id, lines))
-  totals = ControlTotals { lines: lines.size, amount: amount_of(later) }
+  totals = ControlTotals { lines: lines.size, amount: amount_in(later) }
   changed = every_item().count(item => amount_for(earlier, item) != amount_for(later, item))
 
   if model.is_withdrawn(header, totals.amount) {
@@ -271,7 +271,7 @@ fn collect(edit state: State, edit model: Model) {
 
 fn acknowledge(edit state: State, edit model: Model, may_reject: Bool = true) {
   if model.open.is_empty() { return }
-  totals = ControlTotals { lines: model.open.size, amount: amount_of(model.open) }
+  totals = ControlTotals { lines: model.open.size, amount: amount_in(model.open) }
   var answer = Acknowledgment { totals, rejections: Map() }, accepted = List<Entry>()
   for index, (item, amount) in model.open {
     if may_reject and Sim.below(3) == 0 {
@@ -285,7 +285,7 @@ fn acknowledge(edit state: State, edit model: Model, may_reject: Bool = true) {
 
   for _ in 0..=Sim.below(2) {
     expect accounting.acknowledge(edit state, model.batches.size, answer)
-      == ControlTotals { lines: accepted.size, amount: amount_of(accepted) }
+      == ControlTotals { lines: accepted.size, amount: amount_in(accepted) }
   }
 
   model.booked += accepted
@@ -308,8 +308,8 @@ fn release(edit state: State, edit model: Model, is_chosen: fn() -> Bool) {
 
 // ## Comparing
 
-fn wide_amount_of(entries: [Entry], only: ReportId?) -> WideAmount {
-  amount = amount_of(entries.filter(entry => only is none or only == entry.0.0))
+fn wide_amount_in(entries: [Entry], only: ReportId?) -> WideAmount {
+  amount = amount_in(entries.filter(entry => only is none or only == entry.0.0))
   WideAmount { plays: amount.plays, cents: amount.cents }
 }
 
@@ -337,15 +337,15 @@ fn expect_preview(state: State, model: Model, id: ReportId) {
     if lines.is_empty() { return none }
     TrackTotals {
       track,
-      totals: WideTotals { lines: lines.size, amount: wide_amount_of(lines, id) },
+      totals: WideTotals { lines: lines.size, amount: wide_amount_in(lines, id) },
     }
   })
 
   expect preview.of_report(state, id) == Preview {
     revision: model.latest.get(id)?.0 else panic("a stopped report has a revision"),
     tracks: tracks.sorted_by(entry => -entry.totals.amount.cents.abs()),
-    unmatched: WideTotals { lines: unmatched.size, amount: wide_amount_of(unmatched, id) },
-    stopped: WideTotals { lines: stopped.size, amount: wide_amount_of(stopped, id) },
+    unmatched: WideTotals { lines: unmatched.size, amount: wide_amount_in(unmatched, id) },
+    stopped: WideTotals { lines: stopped.size, amount: wide_amount_in(stopped, id) },
   }
 
   expect_nothing_hidden(state, id)
@@ -404,10 +404,10 @@ fn expect_agreement(state: State, model: Model) {
   scopes: List<ReportId?> = [none, sim.one_of(report_ids)]
   for only in scopes {
     expect summary.add_up(state, only) == Summary {
-      reported: wide_amount_of(reported, only),
-      accepted: wide_amount_of(model.booked, only),
-      pending: wide_amount_of(pending, only),
-      held: wide_amount_of(waiting, only),
+      reported: wide_amount_in(reported, only),
+      accepted: wide_amount_in(model.booked, only),
+      pending: wide_amount_in(pending, only),
+      held: wide_amount_in(waiting, only),
     }
   }
 }
@@ -418,7 +418,7 @@ test "the server agrees with the model, and in the end the accountants have the 
     for _ in 0..100 {
       before = copy state
       match Sim.below(17) {
-        0..=3 => send_report(edit state, edit model)
+        0..=3 => send_random_report(edit state, edit model)
         4..=6 => collect(edit state, edit model)
         7..=8 => acknowledge(edit state, edit model)
         9 => add_track(edit state, edit model)

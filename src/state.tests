@@ -2,18 +2,14 @@
 import ./amounts { ControlTotals }
 import ./helpers {
   acknowledge_open, amount, collect_lines, is_allowed, item, november, send_report,
-  state_with_tracks,
+  state_with_report,
 }
 import ./withdrawals
 
-fn state_with_report() -> State {
-  var state = state_with_tracks(["A", "B"])
-  _ = send_report(edit state, 1, ["US 10 4 A", "US 7 3 B"])
-  state
-}
+const two_lines: List<Str> = ["US 10 4 A", "US 7 3 B"]
 
 test "a track can't leave the catalog" {
-  before = state_with_report()
+  before = state_with_report(two_lines)
   var after = copy before
   after.catalog.remove("A")
   expect not is_allowed(before, after)
@@ -62,7 +58,7 @@ test "a report can only be cleared at the same revision, and only that lowers it
 }
 
 test "a new batch can't have a line of a stopped report" {
-  var before = state_with_report()
+  var before = state_with_report(two_lines)
   is_stopped = each(true, false)
   before.reports.put(november, Latest { revision: 1, is_stopped })
 
@@ -72,7 +68,7 @@ test "a new batch can't have a line of a stopped report" {
 }
 
 test "a position and its figures can only change together" {
-  before = state_with_report()
+  before = state_with_report(two_lines)
   var revised = copy before, drifted = copy before, dropped = copy before
   _ = send_report(edit revised, 2, ["US 9 5 A"])
   expect is_allowed(before, revised)
@@ -86,7 +82,7 @@ test "a position and its figures can only change together" {
 }
 
 test "a sealed batch can't be replaced or removed" {
-  var before = state_with_report()
+  var before = state_with_report(two_lines)
   _ = collect_lines(edit before)
   var replaced = copy before, removed = copy before
   replaced.batches.put(1, Batch(before.batch(1).lines.reversed()))
@@ -97,7 +93,7 @@ test "a sealed batch can't be replaced or removed" {
 }
 
 test "an acknowledgment needs its batch's totals, and can't be taken back" {
-  var before = state_with_report()
+  var before = state_with_report(two_lines)
   _ = collect_lines(edit before)
   var wrong = copy before, right = copy before
   totals = ControlTotals { lines: 2, amount: amount(17, 8) }
@@ -113,14 +109,14 @@ test "an acknowledgment needs its batch's totals, and can't be taken back" {
 }
 
 test "a batch can't have a track that isn't in the catalog" {
-  before = state_with_report()
+  before = state_with_report(two_lines)
   var after = copy before
   after.batches.insert(1, Batch([batches.Line { item: item("Unknown"), amount: amount(1, 1) }]))
   expect not is_allowed(before, after)
 }
 
 test "a withdrawal can't be forgotten" {
-  var before = state_with_report()
+  var before = state_with_report(two_lines)
   header = reports.Header { id: november, revision: 1 }
   _ = withdrawals.withdraw(edit before, header)
 

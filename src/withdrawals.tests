@@ -2,18 +2,12 @@ import ./approvals
 import ./catalog
 import ./helpers {
   acknowledge_open, amount, collect_lines, is_allowed, item, november, send_report,
-  state_with_tracks,
+  state_with_report, state_with_tracks,
 }
 import ./limits
 import ./reports { Revision }
 
 fn revision(number: Revision) -> Header { Header { id: november, revision: number } }
-
-fn state_with_report() -> State {
-  var state = state_with_tracks(["A", "B"])
-  _ = send_report(edit state, 1, ["US 10 4 A"])
-  state
-}
 
 test "lines are counted as they would be sent, so two names for a track are one line or none" {
   var state = state_with_tracks(["A"])
@@ -26,7 +20,7 @@ test "lines are counted as they would be sent, so two names for a track are one 
 }
 
 test "a rejection is forgotten, even if a correction has dropped its line" {
-  var state = state_with_report()
+  var state = state_with_report(["US 10 4 A"])
   _ = collect_lines(edit state)
   acknowledge_open(edit state, rejected: [1])
   lines: List<Str> = each(["US 10 4 A"], [])
@@ -39,7 +33,7 @@ test "a rejection is forgotten, even if a correction has dropped its line" {
 }
 
 test "a report that the accountants have can be withdrawn only once they've accepted its reversal" {
-  var state = state_with_report()
+  var state = state_with_report(["US 10 4 A"])
   _ = collect_lines(edit state)
   expect withdraw(edit state, revision(1)) fails :collected
   acknowledge_open(edit state)
@@ -64,7 +58,7 @@ test "accepted lines count though they have only plays, or their cents cancel ou
 }
 
 test "a stopped report can be withdrawn only once it's approved" {
-  var state = state_with_report()
+  var state = state_with_report(["US 10 4 A"])
   limits.set_limit(edit state, "tide", 0)
   _ = send_report(edit state, 2, ["US 10 9 A"])
   expect withdraw(edit state, revision(2)) fails :stopped

@@ -58,13 +58,17 @@ pub fn report(header: Str, line_count: Int, track: fn(Int) -> Text) -> Text {
   text + "END {line_count} {amount_of(line_count)}"
 }
 
+// What that many of `report`'s lines add up to.
 pub fn amount_of(line_count: Int) -> Text { "{line_count * largest} {-line_count * largest}" }
+
+// What TOTALS says of books that have only held lines.
+pub fn all_held(amount: Str) -> Text {
+  "OK reported {amount} accepted 0 0 pending 0 0 held {amount}"
+}
 
 pub fn memory(megabytes: Int) -> List<exec.Variable> {
   [exec.Variable { name: "STET_MEMORY", value: "{megabytes}M" }]
 }
-
-pub fn little_memory() -> List<exec.Variable> { memory(64) }
 
 pub fn with_server<E>(take variables: List<exec.Variable> = [], work: fn(net.Port) fails E) {
   if run_server(variables, :inherit, work) is not none { panic("the server didn't start") }

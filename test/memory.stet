@@ -2,18 +2,13 @@
 // to agree with it.
 import net
 import tasks
-import ./harness { Client, amount_of, little_memory, report, with_server }
+import ./harness { Client, all_held, amount_of, memory, report, with_server }
 
 // A full report needs more than 64 MB to be saved.
 fn refuse_a_report_that_doesnt_fit(port: net.Port) {
   var client = Client(port)
   client.check(report("2026-11 tide 1", 100_000, i => "T{i}"), "ERR not_saved")
-  client.check("TOTALS", books(held: 0))
-}
-
-// What TOTALS says of books that have only held lines.
-fn books(held: Int) -> Text {
-  "OK reported {amount_of(held)} accepted 0 0 pending 0 0 held {amount_of(held)}"
+  client.check("TOTALS", all_held(amount_of(0)))
 }
 
 // Sends a report of unrecognized tracks, and returns how many lines the books gained.
@@ -22,12 +17,12 @@ fn offer_report(edit client: Client, id: Str, line_count: Int, name_size: Size) 
   totals = client.ask("TOTALS {id}")
 
   // The server can't tell whether it's saved if memory ran out as it was handed to the store.
-  if totals == books(held: line_count)
+  if totals == all_held(amount_of(line_count))
       and (reply == "OK {line_count}" or reply == "ERR maybe_saved") {
     return line_count
   }
 
-  if totals == books(held: 0) and reply is "ERR not_saved" | "ERR maybe_saved" { return 0 }
+  if totals == all_held(amount_of(0)) and reply is "ERR not_saved" | "ERR maybe_saved" { return 0 }
   panic("a report got {reply}, and then its totals were {totals}")
 }
 
@@ -58,7 +53,7 @@ fn free_lines_of_many_reports(port: net.Port) -> Int {
 
   for request in ["MATCH tide A B", "TRACK B"] {
     client.check(request, "ERR not_saved")
-    client.check("TOTALS", books(held: 80_000))
+    client.check("TOTALS", all_held(amount_of(80_000)))
   }
 
   80_000
@@ -66,7 +61,7 @@ fn free_lines_of_many_reports(port: net.Port) -> Int {
 
 fn main() {
   var held = 0
-  with_server(little_memory(), port => {
+  with_server(memory(64), port => {
     refuse_a_report_that_doesnt_fit(port)
     held += free_lines_of_many_reports(port)
     held += offer_reports_at_once(port)
@@ -74,6 +69,6 @@ fn main() {
 
   with_server(port => {
     var client = Client(port)
-    client.check("TOTALS", books(held: held))
+    client.check("TOTALS", all_held(amount_of(held)))
   })
 }

@@ -1,7 +1,7 @@
 // Takes the most clients and the largest reports through the built server, on real sockets and a
 // real disk.
 import net
-import ./harness { Client, amount_of, little_memory, report, with_server }
+import ./harness { Client, amount_of, memory, report, with_server }
 
 fn settle_a_full_report(port: net.Port) {
   var client = Client(port)
@@ -56,7 +56,7 @@ fn turn_away_a_client(port: net.Port) {
 }
 
 fn main() {
-  with_server(little_memory(), port => turn_away_a_client(port))
+  with_server(memory(64), port => turn_away_a_client(port))
 
   with_server(port => {
     settle_a_full_report(port)

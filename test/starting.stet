@@ -2,25 +2,23 @@
 import io
 import net
 import tasks
-import ./harness { Client, memory, run_server, with_server }
+import ./harness { Client, all_held, memory, run_server, with_server }
 
 // The names differ from their first bytes, so the store can't keep them any smaller.
-fn report(service: Int, line_count: Int) -> Text {
+fn bulky_report(service: Int, line_count: Int) -> Text {
   var text = "REPORT 2026-02 s{service} 1\n"
   for i in 0..line_count { text.add("US 10 4 {"{service}-{i}".pad_end(100, 'x')}\n") }
-  text + "END {line_count} {amount_of(line_count)}"
+  text + "END {line_count} {bulky_amount(line_count)}"
 }
 
-fn amount_of(line_count: Int) -> Text { "{line_count * 10} {line_count * 4}" }
-
-// What TOTALS says of books that have this many lines.
-fn books(line_count: Int) -> Text {
-  "OK reported {amount_of(line_count)} accepted 0 0 pending 0 0 held {amount_of(line_count)}"
-}
+// What that many of `bulky_report`'s lines add up to.
+fn bulky_amount(line_count: Int) -> Text { "{line_count * 10} {line_count * 4}" }
 
 fn send_four_reports(port: net.Port, line_count: Int) {
   var client = Client(port)
-  for service in 0..4 { client.check(report(service, line_count), "OK {line_count}") }
+  for service in 0..4 {
+    client.check(bulky_report(service, line_count), "OK {line_count}")
+  }
 }
 
 // The server has to answer with all of its lines, or else say why it won't start.
@@ -31,7 +29,9 @@ fn starts_in(megabytes: Int, line_count: Int) -> Bool {
       panic("in {megabytes} MB, the server is listening, but doesn't answer: {e}")
     }
 
-    if totals != books(line_count) { panic("in {megabytes} MB, the server answered {totals}") }
+    if totals != all_held(bulky_amount(line_count)) {
+      panic("in {megabytes} MB, the server answered {totals}")
+    }
   }) else return true
 
   if ending is not :exited(1) { panic("in {megabytes} MB, the server ended with {ending}") }
@@ -61,8 +61,8 @@ fn fill_books(port: net.Port) -> Int {
   for line_count in [3_000, 300, 30] {
     loop {
       service += 1
-      reply = client.ask(report(service, line_count))
-      if client.ask("TOTALS 2026-02 s{service}") == books(0) { break }
+      reply = client.ask(bulky_report(service, line_count))
+      if client.ask("TOTALS 2026-02 s{service}") == all_held(bulky_amount(0)) { break }
       if reply != "OK {line_count}" and reply != "ERR maybe_saved" { panic("a report got {reply}") }
       taken += line_count
     }

@@ -1,6 +1,6 @@
 // Stops, previews and approves the largest report in the built server, with a restart in between.
 import net
-import ./harness { Client, amount_of, report, with_server }
+import ./harness { Client, all_held, amount_of, report, with_server }
 
 // The report is resent with only its first tenth, and then whole again.
 fn stop_a_full_report(port: net.Port) {
@@ -26,7 +26,7 @@ fn approve_a_full_report(port: net.Port) {
   var client = Client(port)
   full = amount_of(100_000)
   client.check("COLLECT", "EMPTY")
-  client.check("TOTALS", "OK reported {full} accepted 0 0 pending 0 0 held {full}")
+  client.check("TOTALS", all_held(full))
   client.check("PREVIEW 2026-11 tide", "PREVIEW 3")
   client.check_end("END 100000 {full}")
 

@@ -1,6 +1,6 @@
 // Withdraws the largest report in the built server, and sends it again after a restart.
 import net
-import ./harness { Client, amount_of, report, with_server }
+import ./harness { Client, all_held, amount_of, report, with_server }
 
 fn full_report(revision: Int) -> Text {
   report("2026-12 tide {revision}", 100_000, i => "{i}".pad_start(200, 'x'))
@@ -15,9 +15,8 @@ fn withdraw_a_full_report(port: net.Port) {
 
 fn send_it_again(port: net.Port) {
   var client = Client(port)
-  other = amount_of(100)
   client.check(full_report(Int.max_value()), "ERR withdrawn")
-  client.check("TOTALS", "OK reported {other} accepted 0 0 pending 0 0 held {other}")
+  client.check("TOTALS", all_held(amount_of(100)))
   client.check(full_report(1), "OK 100000")
 }
 
