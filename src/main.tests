@@ -105,6 +105,27 @@ fn stop_limited_report() {
   expect revise(2, ["US 1000 400 A"]) == "OK 2 STOPPED"
 }
 
+// ## The examples in README.md
+
+const readme: Str = embed "../README.md"
+
+// A request's lines are indented by four spaces there, and a reply's by eight.
+test "README.md's session runs as shown" {
+  with_server(() => {
+    var requests = List<Str>(), replies = List<Str>()
+    for line in readme.lines() {
+      if line.strip_prefix("        ") is some(reply) {
+        replies.push(reply)
+      } else if line.strip_prefix("    ") is some(request) {
+        requests.push(request)
+      }
+    }
+
+    expect not replies.is_empty()
+    expect send("newcomer", requests.join("\n")) == replies.join("\n")
+  })
+}
+
 // ## Connections
 
 test "a line that isn't a command closes the connection, and the lines after it aren't run" {
