@@ -1,4 +1,4 @@
-// Compares the server with a slow model that's written from SPEC.md and NOTES.md. The model keeps
+// Compares the server with a slow model, written from SPEC.md, README.md and NOTES.md. It keeps
 // no queue. It has just the latest reports and what the accountants have booked, and subtracts.
 import sim
 import ./accounting
